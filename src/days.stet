@@ -1,0 +1,46 @@
+// Days as numbers, counted from January 1, 1970, and the weekdays and spans made of them.
+import time { Date, DayNumber }
+
+pub type Weekday = monday | tuesday | wednesday | thursday | friday | saturday | sunday
+
+// A year of the Gregorian calendar. The fiscal years that hold the first and last Dates reach
+// beyond them, so this has a margin around a Date's 0 to 9999.
+pub type Year = Int where -10 <= it <= 10_010
+
+// A day in such a year.
+pub type Day = Int where -730_000 <= it <= 2_940_000
+
+// The dates from `first` to `last`, including both.
+pub data Span { first: Date, last: Date }
+  where first.day_number() <= last.day_number(), "ends before it starts"
+
+// Returns none if `last` is before `first`.
+pub fn Span.of(first: Date, last: Date) -> Span? {
+  if first.day_number() <= last.day_number() { Span { first, last } } else { none }
+}
+
+// Returns none unless the days are in order, and in the years 0 to 9999.
+pub fn Span.of_days(first: Int, last: Int) -> Span? {
+  Span.of(
+    Date.from_day_number(try DayNumber.of(first)),
+    Date.from_day_number(try DayNumber.of(last)),
+  )
+}
+
+pub fn weekday_of(day: Day) -> Weekday { Weekday.all[(day + 3).floor_mod(7)] }
+
+// Returns the last `weekday` that isn't after `day`.
+pub fn Weekday.on_or_before(self, day: Day) -> Int {
+  claim day - 6 <= result <= day
+  claim (result + 3).floor_mod(7) == Int(self)
+
+  day - (day + 3 - Int(self)).floor_mod(7)
+}
+
+// Returns the last day of a month.
+pub fn month_end(year: Year, month: time.Month) -> Day {
+  // Counting from March puts each leap day at the end of its year.
+  (years, months) = if month == 1 { (year - 1, 11) } else { (year, month - 2) }
+  leap_days = years.floor_div(4) - years.floor_div(100) + years.floor_div(400)
+  365 * years + leap_days + (153 * months + 2) / 5 - 719_469
+}
