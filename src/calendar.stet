@@ -1,0 +1,145 @@
+// A fiscal calendar: years of whole weeks, which a pattern divides into periods.
+import time { Date, DayNumber }
+import ./days { Span, Year }
+import ./year_end { YearEnd }
+
+// Whether a year from February 2023 to January 2024 is called 2023 or 2024.
+pub type Naming = start | end
+
+pub type Weeks = Int where 1 <= it <= 52
+
+pub data Rules {
+  year_end: YearEnd,
+  named_for: Naming,
+  pattern: List<Weeks>,            // weeks in each period, repeated to fill 52, such as [4, 5, 4]
+  extra_week_period: Int? = none,  // the period that grows in a 53-week year, or else the last
+}
+
+pub type Problem = bad_pattern | no_such_period(Int) | year_out_of_range(Int)
+
+Problem is Shown {
+  fn text(self) -> Text {
+    match self {
+      :bad_pattern => "the pattern has to fill 52 weeks when it's repeated, as 4, 5, 4 does"
+      :no_such_period(number) => "there's no period {number}"
+      :year_out_of_range(year) => "fiscal year {year} needs dates outside the years 0 to 9999"
+    }
+  }
+}
+
+// Inside a Calendar, years are numbered as YearEnd numbers them, and periods from 0.
+pub type Calendar {
+  year_end: YearEnd,
+  named_for: Naming,
+  period_weeks: List<Weeks>,
+  long_period: Size,
+}
+  claim @period_weeks.sum() == 52
+  claim @long_period < @period_weeks.size
+
+pub fn Calendar.new(rules: Rules) -> Calendar {
+  var period_weeks = List<Weeks>()
+  while not rules.pattern.is_empty() and period_weeks.sum() < 52 {
+    period_weeks.extend(rules.pattern)
+  }
+
+  if period_weeks.sum() != 52 { fail Problem.bad_pattern }
+
+  number = rules.extra_week_period else period_weeks.size
+  if not (1 <= number <= period_weeks.size) { fail Problem.no_such_period(number) }
+  Calendar {
+    year_end: rules.year_end,
+    named_for: rules.named_for,
+    period_weeks,
+    long_period: number - 1,
+  }
+}
+
+// How far a year's name is behind the calendar year of the month that it ends at.
+fn Calendar.name_lag(self) -> Int {
+  if @named_for == :start and @year_end.month != 12 { 1 } else { 0 }
+}
+
+// How many of the year's weeks come before a period. After the last period, that's all of them.
+fn Calendar.weeks_before(self, year: Year, period: Size) -> Int {
+  require year > -10, period <= @period_weeks.size
+  claim 0 <= result <= 53
+
+  extra_weeks = if period > @long_period { @year_end.week_count(year) - 52 } else { 0 }
+  @period_weeks[..period].sum() + extra_weeks
+}
+
+fn Calendar.period_start(self, year: Year, period: Size) -> Int {
+  require year > -10, period <= @period_weeks.size
+
+  @year_end.last_day(year - 1) + 1 + 7 * @weeks_before(year, period)
+}
+
+// Where a date falls. Periods, weeks and days count from 1, and weeks run through the year.
+pub data Position { year: Int, period: Int, week: Int, day_of_week: Int }
+
+pub fn Calendar.locate(self, date: Date) -> Position {
+  spec day = date.day_number()
+  spec year = result.year + @name_lag()
+
+  claim -2 <= year <= 10_002
+  claim @year_end.last_day(year - 1) < day <= @year_end.last_day(year)
+  claim 1 <= result.period <= @period_weeks.size
+  claim @period_start(year, result.period - 1) <= day < @period_start(year, result.period)
+  claim 1 <= result.week <= @year_end.week_count(year) and 1 <= result.day_of_week <= 7
+  claim day == @year_end.last_day(year - 1) + 7 * (result.week - 1) + result.day_of_week
+
+  @locate_day(date.day_number())
+}
+
+fn Calendar.locate_day(self, day: DayNumber) -> Position {
+  year = @year_end.year_of(day)
+  days_before = day - @year_end.last_day(year - 1) - 1
+  var period = 1
+  while @period_start(year, period) <= day {
+    invariant 1 <= period <= @period_weeks.size and @period_start(year, period - 1) <= day
+
+    period += 1
+  }
+
+  Position {
+    year: year - @name_lag(),
+    period,
+    week: days_before / 7 + 1,
+    day_of_week: days_before % 7 + 1,
+  }
+}
+
+// With `locate`, this shows that a day is in exactly one period: each starts where the one before
+// it stops, none is empty, and together they fill the year.
+pub proof fn periods_fill_the_year(calendar: Calendar, year: Year, earlier: Size, later: Size) {
+  spec count = calendar.period_weeks.size
+
+  require year > -10, earlier < later <= count
+
+  claim calendar.period_start(year, 0) == calendar.year_end.last_day(year - 1) + 1
+  claim calendar.period_start(year, count) == calendar.year_end.last_day(year) + 1
+  claim calendar.period_start(year, earlier) < calendar.period_start(year, later)
+}
+
+pub data FiscalYear { name: Int, dates: Span, week_count: Int, periods: List<Period> }
+pub data Period { number: Int, dates: Span, week_count: Int }
+
+pub fn Calendar.year(self, name: Int) -> FiscalYear {
+  too_far = Problem.year_out_of_range(name)
+  year = (time.Year.of(name) else fail too_far) + @name_lag()
+  dates = Span.of_days(@year_end.last_day(year - 1) + 1, @year_end.last_day(year)) else fail too_far
+
+  var periods = List<Period>()
+  for period in 0..@period_weeks.size {
+    first = @period_start(year, period)
+    next = @period_start(year, period + 1)
+    periods.push(Period {
+      number: period + 1,
+      dates: Span.of_days(first, next - 1) else panic("a period is inside its year"),
+      week_count: (next - first) / 7,
+    })
+  }
+
+  FiscalYear { name, dates, week_count: @year_end.week_count(year), periods }
+}
