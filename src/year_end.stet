@@ -1,5 +1,6 @@
 // Where one fiscal year stops and the next starts. Here a year is known by the calendar year of
 // the month that it ends at, whatever the business calls it.
+import json { Json }
 import time { DayNumber }
 import ./days { Day, Weekday, Year, month_end }
 
@@ -8,7 +9,7 @@ pub type Rule =
   | nearest  // the one nearest to the month's last day, which may be early in the next month
 
 // For example, "the Saturday nearest to the end of January".
-pub data YearEnd { rule: Rule, weekday: Weekday, month: time.Month }
+pub data YearEnd is Json { rule: Rule, weekday: Weekday, month: time.Month }
 
 pub fn YearEnd.last_day(self, year: Year) -> Day {
   spec days_late = result - month_end(year, @month)

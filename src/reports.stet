@@ -1,0 +1,36 @@
+// The library's answers as CSV tables.
+import csv
+import time { Date }
+import ./calendar { Calendar, FiscalYear }
+
+// The tables are for spreadsheets, so no name from the input may run as a formula.
+fn new_table(header: [Text]) -> csv.Writer {
+  var out = csv.Writer.for_people(',', line_ending: :lf)
+  out.write_row(header)
+  out
+}
+
+pub fn periods(year: FiscalYear) -> Text {
+  var out = new_table(["year", "period", "first", "last", "weeks"])
+  for period in year.periods {
+    out.write_row([
+      "{year.name}",
+      "{period.number}",
+      "{period.dates.first}",
+      "{period.dates.last}",
+      "{period.week_count}",
+    ])
+  }
+
+  out.take_text()
+}
+
+pub fn positions(calendar: Calendar, dates: [Date]) -> Text {
+  var out = new_table(["date", "year", "period", "week", "day"])
+  for date in dates {
+    at = calendar.locate(date)
+    out.write_row(["{date}", "{at.year}", "{at.period}", "{at.week}", "{at.day_of_week}"])
+  }
+
+  out.take_text()
+}
