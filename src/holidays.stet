@@ -1,0 +1,106 @@
+// Holidays, and the days that they fall on.
+import json { Json }
+import time { Date }
+import ./days { Span, Weekday, Year, month_end }
+
+pub data Holiday is Json {
+  name: Name,
+  on: Rule,
+  offset: Offset = 0,    // days after the rule's date: Good Friday is Easter's with -2
+  closed: Bool = false,  // whether the store shuts for it
+}
+
+pub type Name = Text where not it.is_blank(), "can't be blank"
+pub type Offset = Int where -365 <= it <= 365
+
+pub type Rule =
+  | fixed(MonthDay)      // such as December 25
+  | weekday(NthWeekday)  // such as the fourth Thursday in November
+  | easter
+  | orthodox_easter
+  | listed(Listed)  // for one that no rule here gives, such as Diwali
+
+pub Rule is Json { tag = :member("rule") }
+
+// February 29 is allowed, and only takes place in leap years.
+pub data MonthDay { month: time.Month, day: time.Day }
+  where day <= time.days_in_month(2000, month), "that month has no such day"
+
+pub type Nth = first | second | third | fourth | last
+pub data NthWeekday { nth: Nth, weekday: Weekday, month: time.Month }
+
+// A holiday is compared with the last time that it took place, so it has to be a yearly event. Each
+// day of a longer festival is a holiday of its own.
+pub data Listed { dates: List<Date> }
+  where are_yearly(dates), "the dates have to be in order, and more than half a year apart"
+
+const half_year = 183
+
+fn are_yearly(dates: [Date]) -> Bool {
+  every i in 1..dates.size { time.days_between(dates[i - 1], dates[i]) > half_year }
+}
+
+// Returns the days in a span on which the holiday falls, in order.
+pub fn Holiday.days_within(self, span: Span) -> List<Int> {
+  claim every day in result { span.first.day_number() <= day <= span.last.day_number() }
+
+  // The offset can bring in a date from the year before or after.
+  first = span.first.day_number()
+  last = span.last.day_number()
+  @on.days_in_years(span.first.year - 1, span.last.year + 1)
+    .map(day => day + @offset)
+    .filter(day => first <= day <= last)
+}
+
+fn Rule.days_in_years(self, first: Year, last: Year) -> List<Int> {
+  match self {
+    :fixed(date) => each_year(first, last, year => date.day_in(year))
+    :weekday(rule) => each_year(first, last, year => rule.day_in(year))
+    :easter => each_year(first, last, year => easter(year))
+    :orthodox_easter => each_year(first, last, year => orthodox_easter(year))
+    :listed(listed) =>
+      listed.dates.filter(date => first <= date.year <= last).map(date => date.day_number())
+  }
+}
+
+fn each_year(first: Year, last: Year, day_in: fn(Year) -> Int?) -> List<Int> {
+  var found = List<Int>()
+  for year in first..=last {
+    if day_in(year) is some(day) { found.push(day) }
+  }
+
+  found
+}
+
+fn MonthDay.day_in(self, year: Year) -> Int? {
+  days_left = time.days_in_month(year, @month) - @day
+  if days_left >= 0 { month_end(year, @month) - days_left } else { none }
+}
+
+fn NthWeekday.day_in(self, year: Year) -> Int {
+  end = month_end(year, @month)
+  if @nth == :last { return @weekday.on_or_before(end) }
+
+  // The first such weekday is in the month's first seven days, the second in the next seven.
+  @weekday.on_or_before(end - time.days_in_month(year, @month) + 7 * (Int(@nth) + 1))
+}
+
+// Easter is the Sunday after the church's full moon, which its tables put on March 21 or up to 28
+// days later. The tables repeat every 19 years, apart from a correction in some centuries.
+fn easter(year: Year) -> Int {
+  cycle_year = year.floor_mod(19)
+  century = year.floor_div(100)
+  correction = century - century.floor_div(4) - (8 * century + 13).floor_div(25)
+  moon = (19 * cycle_year + 15 + correction).floor_mod(30)
+  is_a_day_early = moon == 29 or (moon == 28 and cycle_year > 10)
+  sunday_after(month_end(year, 2) + 21 + if is_a_day_early { moon - 1 } else { moon })
+}
+
+// The Orthodox churches use the uncorrected tables, and the Julian calendar's March 21.
+fn orthodox_easter(year: Year) -> Int {
+  julian_lag = year.floor_div(100) - year.floor_div(400) - 2
+  moon = (19 * year.floor_mod(19) + 15) % 30
+  sunday_after(month_end(year, 2) + 21 + julian_lag + moon)
+}
+
+fn sunday_after(day: days.Day) -> Int { Weekday.sunday.on_or_before(day + 7) }

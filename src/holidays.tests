@@ -1,0 +1,81 @@
+import ./samples { date, span }
+
+fn dates_in(on: Rule, offset: Offset, year: time.Year) -> Text {
+  whole_year = Span {
+    first: Date { year, month: 1, day: 1 },
+    last: Date { year, month: 12, day: 31 },
+  }
+
+  found = Holiday { name: "it", on, offset }.days_within(whole_year)
+  found.map(day => "{Date.from_day_number(day)}").join(" ")
+}
+
+fn fixed(month: time.Month, day: time.Day) -> Rule { :fixed(MonthDay { month, day }) }
+
+fn nth(nth: Nth, weekday: Weekday, month: time.Month) -> Rule {
+  :weekday(NthWeekday { nth, weekday, month })
+}
+
+// An Islamic year is 11 days short, so this falls twice in 2033.
+fn eid() -> Rule {
+  :listed(Listed { dates: [date("2032-01-14"), date("2033-01-02"), date("2033-12-23")] })
+}
+
+test dates_in {
+  :easter, 0, 2024                     => "2024-03-31"
+  :easter, -2, 2024                    => "2024-03-29"
+  :easter, 0, 2285                     => "2285-03-22"
+  :easter, 0, 2038                     => "2038-04-25"
+  :easter, 0, 1954                     => "1954-04-18"
+  :easter, 0, 1981                     => "1981-04-19"
+  :orthodox_easter, 0, 2024            => "2024-05-05"
+  :orthodox_easter, 0, 2025            => "2025-04-20"
+  :orthodox_easter, 0, 2100            => "2100-05-02"
+  nth(:fourth, :thursday, 11), 1, 2024 => "2024-11-29"
+  nth(:fourth, :thursday, 11), 4, 2024 => "2024-12-02"
+  nth(:last, :monday, 5), 0, 2021      => "2021-05-31"
+  nth(:first, :monday, 9), 0, 2025     => "2025-09-01"
+  fixed(2, 29), 0, 2024                => "2024-02-29"
+  fixed(2, 29), 0, 2100                => ""
+  fixed(1, 1), -1, 9999                => "9999-12-31"
+  fixed(12, 31), 1, 0                  => "0000-01-01"
+  eid(), 0, 2033                       => "2033-01-02 2033-12-23"
+  eid(), -2, 2032                      => "2032-01-12 2032-12-31"
+  eid(), 0, 2034                       => ""
+}
+
+// Butcher's formula, which works in months and days.
+fn butchers_easter(year: time.Year) -> Date? {
+  (a, b, c) = (year % 19, year / 100, year % 100)
+  h = (19 * a + b - b / 4 - (b - (b + 8) / 25 + 1) / 3 + 15) % 30
+  l = (32 + 2 * (b % 4) + 2 * (c / 4) - h - c % 4) % 7
+  n = h + l - 7 * ((a + 11 * h + 22 * l) / 451) + 114
+  Date.of(year, n / 31, n % 31 + 1)
+}
+
+test "Easter agrees with another formula in every year" {
+  for year in 0..=9999 {
+    expect Date.from_day_number(easter(year)) == butchers_easter(year)
+  }
+}
+
+test "an nth weekday agrees with a search of the month" (rule: NthWeekday, year: time.Year) {
+  month = time.YearMonth { year, month: rule.month }
+  found = month.first_day()
+    .through(month.last_day())
+    .filter(date => date.weekday() == Int(rule.weekday) + 1)
+  index = if rule.nth == :last { found.size - 1 } else { Int(rule.nth) }
+  expect rule.day_in(year) == found[index].day_number()
+}
+
+test "a span's first and last days count" {
+  christmas = Holiday { name: "Christmas", on: fixed(12, 25) }
+  expect christmas.days_within(span("2023-12-25", "2024-12-25")).size == 2
+  expect christmas.days_within(span("2023-12-26", "2024-12-24")).is_empty()
+}
+
+test "listed dates have to be yearly" {
+  expect are_yearly([date("2020-10-13"), date("2021-06-21")])
+  expect not are_yearly([date("2024-01-01"), date("2024-07-02")])
+  expect not are_yearly([date("2025-01-01"), date("2024-01-01")])
+}
