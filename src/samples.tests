@@ -1,7 +1,9 @@
 // Helpers that several modules' tests share.
 import time { Date }
 import ./calendar { Calendar, Naming, Rules, Weeks }
-import ./days { Span }
+import ./days { Span, Weekday }
+import ./holidays { Holiday, MonthDay, Name, NthWeekday }
+import ./schedule { Schedule }
 import ./year_end { YearEnd }
 
 pub fn date(text: Str) -> Date { Date.parse(text) else panic("a test has a bad date") }
@@ -42,4 +44,80 @@ pub fn AnyCalendar.build(self) -> Calendar {
     pattern: @period_weeks(),
     extra_week_period: @extra_week_period(),
   })
+}
+
+pub fn fixed_holiday(name: Name, month: time.Month, day: time.Day) -> Holiday {
+  Holiday { name, on: :fixed(MonthDay { month, day }) }
+}
+
+pub fn closed(holiday: Holiday) -> Holiday { Holiday { ..holiday, closed: true } }
+
+// These are close together, so that they often land on each other, or on each other's partners.
+pub type HolidayKind =
+  | easter
+  | good_friday
+  | orthodox_easter
+  | april_fools
+  | march_31
+  | first_monday
+  | new_year
+  | new_years_eve
+  | leap_day
+
+fn HolidayKind.holiday(self) -> Holiday {
+  name = Name.of(@name) else panic("a case has a name")
+  match self {
+    :easter => Holiday { name, on: :easter }
+    :good_friday => Holiday { name, on: :easter, offset: -2 }
+    :orthodox_easter => Holiday { name, on: :orthodox_easter }
+    :april_fools => fixed_holiday(name, 4, 1)
+    :march_31 => fixed_holiday(name, 3, 31)
+    :first_monday => Holiday {
+      name,
+      on: :weekday(NthWeekday { nth: :first, weekday: :monday, month: 4 }),
+    }
+    :new_year => fixed_holiday(name, 1, 1)
+    :new_years_eve => fixed_holiday(name, 12, 31)
+    :leap_day => fixed_holiday(name, 2, 29)
+  }
+}
+
+// Spans that are generated freely would seldom meet, so these are all within a few years.
+pub data NearSpan { start: NearDay, extra_days: u8 }
+pub type NearDay = Int where 0 <= it <= 1200
+
+pub fn NearSpan.build(self) -> Span {
+  first = date("2022-01-01").day_number() + @start
+  Span.of_days(first, first + Int(@extra_days)) else panic("it's in range")
+}
+
+pub data AnySchedule {
+  holidays: List<(HolidayKind, Bool)>,
+  closed_weekday: Weekday?,
+  closures: List<NearSpan>,
+}
+
+pub fn AnySchedule.build(self) -> Schedule {
+  var holidays = List<Holiday>()
+  for (kind, is_closed) in @holidays {
+    if holidays.any(holiday => holiday.name == kind.name) { continue }
+    holidays.push(Holiday { ..kind.holiday(), closed: is_closed })
+  }
+
+  Schedule {
+    holidays,
+    closed_weekdays: if @closed_weekday is some(weekday) { [weekday] } else { [] },
+    closures: @closures.first_items(3).map(closure => closure.build()),
+  }
+}
+
+// A slow model of a schedule, which asks about one date at a time.
+pub fn falls_on(holiday: Holiday, day: Date) -> Bool {
+  not holiday.days_within(Span { first: day, last: day }).is_empty()
+}
+
+pub fn trades_on(schedule: Schedule, day: Date) -> Bool {
+  schedule.closed_weekdays.all(weekday => Int(weekday) + 1 != day.weekday())
+    and schedule.closures.all(closure => day < closure.first or day > closure.last)
+    and not schedule.holidays.any(holiday => holiday.closed and falls_on(holiday, day))
 }
