@@ -143,3 +143,46 @@ pub fn Calendar.year(self, name: Int) -> FiscalYear {
 
   FiscalYear { name, dates, week_count: @year_end.week_count(year), periods }
 }
+
+// The part of a span that's in one period.
+pub data Part { year: Int, period: Int, dates: Span }
+
+pub spec fn Calendar.holds(self, part: Part) -> Bool {
+  year = part.year + @name_lag()
+  -2 <= year <= 10_002
+    and 1 <= part.period <= @period_weeks.size
+    and @period_start(year, part.period - 1) <= part.dates.first.day_number()
+    and part.dates.last.day_number() < @period_start(year, part.period)
+}
+
+// Cuts a span wherever a period ends.
+pub fn Calendar.cut(self, span: Span) -> List<Part> {
+  claim every part in result { @holds(part) }
+  claim every part in result { span.covers(part.dates) }
+
+  // No day is left out, or is in two parts.
+  claim result.size > 0
+  claim result[0].dates.first.day_number() == span.first.day_number()
+  claim result[result.size - 1].dates.last.day_number() == span.last.day_number()
+  claim every i in 1..result.size {
+    result[i].dates.first.day_number() == result[i - 1].dates.last.day_number() + 1
+  }
+
+  var parts = List<Part>(), first: Int = span.first.day_number()
+  while first <= span.last.day_number() {
+    invariant if parts.is_empty() {
+      first == span.first.day_number()
+    } else {
+      parts[0].dates.first.day_number() == span.first.day_number()
+        and first == parts[parts.size - 1].dates.last.day_number() + 1
+    }
+
+    at = @locate_day(first)
+    next = min(@period_start(at.year + @name_lag(), at.period), span.last.day_number() + 1)
+    dates = Span.of_days(first, next - 1) else panic("a part is inside its span")
+    parts.push(Part { year: at.year, period: at.period, dates })
+    first = next
+  }
+
+  parts
+}

@@ -21,10 +21,23 @@ pub fn Span.of(first: Date, last: Date) -> Span? {
 
 // Returns none unless the days are in order, and in the years 0 to 9999.
 pub fn Span.of_days(first: Int, last: Int) -> Span? {
+  claim (result is not none) == (-719_528 <= first <= last <= 2_932_896)
+  claim if result is some(span) {
+    span.first.day_number() == first and span.last.day_number() == last
+  }
+
+  proof time.date_round_trip_from_day(first)
+  proof time.date_round_trip_from_day(last)
   Span.of(
     Date.from_day_number(try DayNumber.of(first)),
     Date.from_day_number(try DayNumber.of(last)),
   )
+}
+
+pub fn Span.day_count(self) -> Size { @last.day_number() - @first.day_number() + 1 }
+
+pub fn Span.covers(self, other: Span) -> Bool {
+  @first.day_number() <= other.first.day_number() and other.last.day_number() <= @last.day_number()
 }
 
 pub fn weekday_of(day: Day) -> Weekday { Weekday.all[(day + 3).floor_mod(7)] }
