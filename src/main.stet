@@ -3,13 +3,15 @@ import cli
 import io
 import system
 import time { Date }
+import ./amounts { Amount }
 import ./reports
 import ./setup { Setup }
 
 // Works with a retail fiscal calendar. SETUP is a JSON file that describes it. The output is CSV.
 type Command =
-  | calendar(setup: cli.File, year: Int)   // list the periods of a fiscal year
+  | calendar(setup: cli.File, year: Int)  // list the periods of a fiscal year
   | locate(setup: cli.File, dates: Dates)  // find the fiscal year, period and week of each date
+  | spread(setup: cli.File, amounts: cli.File)  // spread a CSV file's amounts over their periods
 
 Command is cli.Cli
 
@@ -26,11 +28,17 @@ fn read_setup(file: cli.File) -> Setup {
   Setup.parse(source) catch e { fail BadFile { name: file.text(), reason: "{e}" } }
 }
 
+fn read_amounts(file: cli.File) -> List<Amount> {
+  text = io.read_text(file.path())
+  amounts.parse(text) catch e { fail BadFile { name: file.text(), reason: "{e}" } }
+}
+
 // Returns the whole table, so that a command that fails has printed none of it.
 fn run(command: Command) -> Text {
   match command {
     :calendar(file, year) => reports.periods(read_setup(file).calendar.year(year))
     :locate(file, dates) => reports.positions(read_setup(file).calendar, dates)
+    :spread(file, amounts_file) => reports.pieces(read_setup(file), read_amounts(amounts_file))
   }
 }
 

@@ -2,9 +2,15 @@
 import server/scenarios { CommandResult, run_command, start_command, write_file }
 
 const example_setup: Str = embed "../examples/nrf.json"
+const example_amounts: Str = embed "../examples/amounts.csv"
 
 fn with_tool(scene: fn()) {
-  scenarios.run(main, autostart: false, files: [("nrf.json", example_setup)], scene)
+  scenarios.run(
+    main,
+    autostart: false,
+    files: [("nrf.json", example_setup), ("amounts.csv", example_amounts)],
+    scene,
+  )
 }
 
 fn printed(lines: [Str]) -> CommandResult { CommandResult { stdout: lines.join("\n") + "\n" } }
@@ -36,6 +42,46 @@ test "locate places each date" with scenarios {
   })
 }
 
+test "spread prints each amount's pieces" with scenarios {
+  with_tool(() => {
+    expect run_command("spread nrf.json amounts.csv") == printed([
+      "id,year,period,first,last,days,basis,amount",
+      "insurance,2024,1,2024-02-04,2024-03-02,28,trading_days,3111.11",
+      "insurance,2024,2,2024-03-03,2024-04-06,34,trading_days,3777.78",
+      "insurance,2024,3,2024-04-07,2024-05-04,28,trading_days,3111.11",
+      // The CSV writer quotes a whole row if a cell starts with a sign.
+      `"rebate","2023","12","2024-02-01","2024-02-03","3","trading_days","-51.72"`,
+      `"rebate","2024","1","2024-02-04","2024-02-29","26","trading_days","-448.28"`,
+      "refit,2024,6,2024-08-01,2024-08-03,3,calendar_days,900.00",
+      "refit,2024,7,2024-08-04,2024-08-07,4,calendar_days,1200.00",
+    ])
+  })
+}
+
+fn spread_rows(rows: Str) -> CommandResult {
+  write_file("rows.csv", "id,first,last,amount\n{rows}")
+  run_command("spread nrf.json rows.csv")
+}
+
+test "an id is quoted, and can't run as a formula" with scenarios {
+  with_tool(() => {
+    result = spread_rows("\"a, b\",2024-02-04,2024-02-04,1\n=1+1,2024-02-04,2024-02-04,2\n")
+    expect result.stdout.lines()[1..] == [
+      `"a, b",2024,1,2024-02-04,2024-02-04,1,trading_days,1.00`,
+      `"'=1+1","2024","1","2024-02-04","2024-02-04","1","trading_days","2.00"`,
+    ]
+  })
+}
+
+test "one bad amount stops them all, and its line is named" with scenarios {
+  with_tool(() => {
+    expect spread_rows("a,2024-01-01,2024-01-01,1\nb,2024-01-02,2024-01-01,1\n")
+      == refused("rows.csv: ends before it starts, on line 3")
+    expect spread_rows("a,2024-01-01,2024-01-01,1.005\n")
+      == refused("rows.csv: amount: must be a number with at most 2 decimal places, on line 2")
+  })
+}
+
 // Runs a command on the example setup with one change.
 fn run_with_setup(part: Str, replacement: Str) -> CommandResult {
   write_file("bad.json", example_setup.replace(part, replacement))
@@ -46,6 +92,12 @@ test "a mistake in the setup is named" with scenarios {
   with_tool(() => {
     expect run_with_setup("[4, 5, 4]", "[4, 4, 4]")
       == refused("bad.json: the pattern has to fill 52 weeks when it's repeated, as 4, 5, 4 does")
+    expect run_with_setup(`"day": 4`, `"day": 32`)
+      == refused(`bad.json: "holidays[2].on.day": must be 1 to 31`)
+    expect run_with_setup("Good Friday", "Easter")
+      == refused(`bad.json: "holidays": two holidays have the same name`)
+    expect run_with_setup("2024-08-07", "2024-07-07")
+      == refused(`bad.json: "closures[0]": ends before it starts`)
     expect run_with_setup("[4, 5, 4]", "[13, 0]")
       == refused(`bad.json: "pattern[1]": must be 1 to 52`)
     expect run_with_setup("[4, 5, 4]", `[4], "extra_week": 1`) == refused(

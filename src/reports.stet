@@ -2,6 +2,9 @@
 import csv
 import time { Date }
 import ./calendar { Calendar, FiscalYear }
+import ./amounts { Amount }
+import ./setup { Setup }
+import ./spreading { spread }
 
 // The tables are for spreadsheets, so no name from the input may run as a formula.
 fn new_table(header: [Text]) -> csv.Writer {
@@ -30,6 +33,27 @@ pub fn positions(calendar: Calendar, dates: [Date]) -> Text {
   for date in dates {
     at = calendar.locate(date)
     out.write_row(["{date}", "{at.year}", "{at.period}", "{at.week}", "{at.day_of_week}"])
+  }
+
+  out.take_text()
+}
+
+pub fn pieces(setup: Setup, amounts: [Amount]) -> Text {
+  var out = new_table(["id", "year", "period", "first", "last", "days", "basis", "amount"])
+  for row in amounts {
+    result = spread(row.amount, row.dates(), setup.calendar, setup.schedule)
+    for piece in result.pieces {
+      out.write_row([
+        row.id,
+        "{piece.part.year}",
+        "{piece.part.period}",
+        "{piece.part.dates.first}",
+        "{piece.part.dates.last}",
+        "{piece.days}",
+        result.basis.name,
+        "{piece.amount}",
+      ])
+    }
   }
 
   out.take_text()

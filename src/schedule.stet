@@ -1,9 +1,8 @@
 // When one store trades, and which of its days are holidays.
-import json { Json }
 import ./days { Span, Weekday }
 import ./holidays { Holiday }
 
-pub data Schedule is Json {
+pub data Schedule {
   holidays: Holidays = [],  // a day that has two counts as the one that's listed first
   closed_weekdays: List<Weekday> = [],
   closures: List<Span> = [],
