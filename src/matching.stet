@@ -1,0 +1,119 @@
+// The rules for choosing a day's partner. Days here are indexes into a window, which holds this
+// fiscal year and the time before it.
+import ./schedule { StoreDay }
+
+// Anything longer ago than this is nearer to two years than to one.
+pub const year_and_a_half = 546
+
+pub data Window {
+  days: List<StoreDay>,
+  start: Size,        // this year's first day
+  weekday_gap: Size,  // how far back the same weekday of the matching week is
+} where weekday_gap <= start <= days.size
+
+pub type Match =
+  | holiday  // the same holiday
+  | weekday  // the same weekday of the matching week
+
+pub type Reason =
+  | closed
+  | closed_last_year
+  | no_holiday_last_year  // this holiday didn't take place, or was hidden by another
+  | holiday_last_year     // the usual partner was a holiday
+  | extra_week            // last year had no matching week
+
+pub type Outcome<Day> = paired(Match, Day) | left_out(Reason)
+
+pub fn Window.outcome(self, today: Size) -> Outcome<Size> {
+  spec holiday = @days[today].holiday
+  spec usual = today - @weekday_gap
+
+  require @start <= today < @days.size
+
+  // Both days were trading days, and they're the same holiday or else both ordinary.
+  claim if result is :paired(_, partner) {
+    partner < today
+      and @days[today].is_open
+      and @days[partner].is_open
+      and @days[partner].holiday == holiday
+  }
+
+  // A holiday always gets last year's, if the store was open for both.
+  claim every earlier in 0..today {
+    if @is_last_time(earlier, today) and @days[today].is_open and @days[earlier].is_open {
+      result is :paired(:holiday, partner) and partner == earlier
+    }
+  }
+
+  // So does an ordinary day get its usual partner.
+  claim if holiday is none
+      and usual < @start
+      and @days[usual].holiday is none
+      and @days[today].is_open
+      and @days[usual].is_open {
+    result is :paired(:weekday, partner) and partner == usual
+  }
+
+  claim match result {
+    :paired(:holiday, partner) => @is_last_time(partner, today)
+    :paired(:weekday, partner) => holiday is none and partner == usual < @start
+    :left_out(reason) => (reason == :closed) == not @days[today].is_open
+  }
+
+  if not @days[today].is_open { return :left_out(:closed) }
+  if @days[today].holiday is not none {
+    return @pair(:holiday, @last_time(today) else return :left_out(:no_holiday_last_year))
+  }
+
+  partner = today - @weekday_gap
+  if partner >= @start { return :left_out(:extra_week) }
+  if @days[partner].holiday is not none { return :left_out(:holiday_last_year) }
+  @pair(:weekday, partner)
+}
+
+fn Window.pair(self, how: Match, partner: Size) -> Outcome<Size> {
+  require partner < @days.size
+
+  if @days[partner].is_open { :paired(how, partner) } else { :left_out(:closed_last_year) }
+}
+
+// Whether `earlier` is last year's day for the holiday that's on `later`.
+pub spec fn Window.is_last_time(self, earlier: Int, later: Int) -> Bool {
+  0 <= earlier < later < @days.size
+    and later - earlier <= year_and_a_half
+    and @days[later].holiday is not none
+    and @days[earlier].holiday == @days[later].holiday
+    and every between in earlier + 1..later { @days[between].holiday != @days[later].holiday }
+}
+
+fn Window.last_time(self, today: Size) -> Size? {
+  require today < @days.size, @days[today].holiday is not none
+  claim if result is some(earlier) { @is_last_time(earlier, today) }
+  claim if result is none {
+    every earlier in 0..today { not @is_last_time(earlier, today) }
+  }
+
+  for earlier in reverse max(today - year_and_a_half, 0)..today {
+    if @days[earlier].holiday == @days[today].holiday { return earlier }
+  }
+
+  none
+}
+
+// Returns the outcome of each of this year's days.
+pub fn Window.outcomes(self) -> List<Outcome<Size>> {
+  claim result.size == @days.size - @start
+  claim every i, outcome in result { outcome == @outcome(@start + i) }
+  claim are_distinct(result)
+
+  List.filled_by(@days.size - @start, i => @outcome(@start + i))
+}
+
+// No day is used twice.
+pub spec fn are_distinct(outcomes: [Outcome<Size>]) -> Bool {
+  every j in 0..outcomes.size {
+    every i in 0..j {
+      if outcomes[i] is :paired(_, a) and outcomes[j] is :paired(_, b) { a != b }
+    }
+  }
+}

@@ -1,0 +1,39 @@
+// Makes a window from a drawing of two very short years. A dot is an ordinary day, a letter is a
+// holiday, and # or a capital means that the store is closed.
+fn window(last_year: Str, this_year: Str) -> Window {
+  days = "{last_year}{this_year}".bytes.map(mark => StoreDay {
+    is_open: mark is '.' | 'a'..='z',
+    holiday: if mark.is_letter() { Size(mark.lower_ascii()) } else { none },
+  })
+
+  Window { days, start: last_year.size, weekday_gap: last_year.size }
+}
+
+// Shows each partner's index, or why there's none.
+fn partners(last_year: Str, this_year: Str) -> Text {
+  shown = window(last_year, this_year).outcomes().map(outcome => match outcome {
+    :paired(_, partner) => "{partner}"
+    :left_out(reason) => "{reason}"
+  })
+
+  shown.join(" ")
+}
+
+test partners {
+  "...", "..."  => "0 1 2"
+  "...", "...." => "0 1 2 extra_week"
+  "...", ".#."  => "0 closed 2"
+  ".#.", "..."  => "0 closed_last_year 2"
+  "ab.", "ba."  => "1 0 2"
+  "a..", "..a"  => "holiday_last_year 1 0"
+  "a..", "...a" => "holiday_last_year 1 2 0"
+  "A..", "a.."  => "closed_last_year 1 2"
+  "a..", "b.."  => "no_holiday_last_year 1 2"
+  "...", ".a."  => "0 no_holiday_last_year 2"
+  ".a.", "..."  => "0 holiday_last_year 2"
+}
+
+test "a holiday two years ago isn't last year's" {
+  expect window("a" + ".".repeat(545), "a").outcome(546) == :paired(:holiday, 0)
+  expect window("a" + ".".repeat(546), "a").outcome(547) == :left_out(:no_holiday_last_year)
+}
