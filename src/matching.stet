@@ -14,12 +14,13 @@ pub data Window {
 pub type Match =
   | holiday  // the same holiday
   | weekday  // the same weekday of the matching week
+  | swap     // a holiday took the usual partner, and left this day free
 
 pub type Reason =
   | closed
   | closed_last_year
   | no_holiday_last_year  // this holiday didn't take place, or was hidden by another
-  | holiday_last_year     // the usual partner was a holiday
+  | holiday_last_year     // the usual partner was a holiday, which left no day free
   | extra_week            // last year had no matching week
 
 pub type Outcome<Day> = paired(Match, Day) | left_out(Reason)
@@ -57,6 +58,10 @@ pub fn Window.outcome(self, today: Size) -> Outcome<Size> {
   claim match result {
     :paired(:holiday, partner) => @is_last_time(partner, today)
     :paired(:weekday, partner) => holiday is none and partner == usual < @start
+    :paired(:swap, partner) => holiday is none
+      and usual < @start
+      and @days[usual].holiday is not none
+      and @is_freed_for(partner, today)
     :left_out(reason) => (reason == :closed) == not @days[today].is_open
   }
 
@@ -67,7 +72,10 @@ pub fn Window.outcome(self, today: Size) -> Outcome<Size> {
 
   partner = today - @weekday_gap
   if partner >= @start { return :left_out(:extra_week) }
-  if @days[partner].holiday is not none { return :left_out(:holiday_last_year) }
+  if @days[partner].holiday is not none {
+    return @pair(:swap, @freed_day(today) else return :left_out(:holiday_last_year))
+  }
+
   @pair(:weekday, partner)
 }
 
@@ -98,6 +106,57 @@ fn Window.last_time(self, today: Size) -> Size? {
   }
 
   none
+}
+
+// Returns this year's day for a holiday that was on `earlier`.
+fn Window.next_time(self, earlier: Size) -> Size? {
+  require earlier < @days.size, @days[earlier].holiday is not none
+  claim if result is some(later) { later >= @start and @is_last_time(earlier, later) }
+
+  for later in earlier + 1..min(earlier + year_and_a_half + 1, @days.size) {
+    if @days[later].holiday == @days[earlier].holiday {
+      return if later >= @start { later } else { none }
+    }
+  }
+
+  none
+}
+
+// When a holiday takes an ordinary day's usual partner, it leaves its own usual partner free. That
+// may have been a holiday too, as around Christmas, so this follows the trail to an ordinary day.
+fn Window.freed_day(self, today: Size) -> Size? {
+  require @start <= today < @days.size, @days[today].holiday is none
+  claim if result is some(free) {
+    free < @start and @days[free].holiday is none and @is_freed_for(free, today)
+  }
+
+  var day = today
+  for steps in 0..@days.size {
+    invariant @start <= day < @days.size
+    invariant every limit in steps..@days.size + 1 { @trail_start(day, limit) == today }
+
+    usual = day - @weekday_gap
+    if usual >= @start { return none }
+    if @days[usual].holiday is none { return usual }
+    day = try @next_time(usual)
+  }
+
+  // It starts on an ordinary day, and only one day leads to each holiday.
+  panic("a trail can't circle")
+}
+
+// Follows a trail backward for at most `limit` steps. There's only one way back, which is why two
+// days never get the same free day.
+spec fn Window.trail_start(self, day: Int, limit: Int) -> Int {
+  decreases limit
+
+  if limit <= 0 or not (0 <= day < @days.size) or @days[day].holiday is none { return day }
+  earlier = @last_time(day) else return day
+  @trail_start(earlier + @weekday_gap, limit - 1)
+}
+
+pub spec fn Window.is_freed_for(self, free: Int, today: Int) -> Bool {
+  @trail_start(free + @weekday_gap, @days.size) == today
 }
 
 // Returns the outcome of each of this year's days.

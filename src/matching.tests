@@ -20,20 +20,41 @@ fn partners(last_year: Str, this_year: Str) -> Text {
 }
 
 test partners {
-  "...", "..."  => "0 1 2"
-  "...", "...." => "0 1 2 extra_week"
-  "...", ".#."  => "0 closed 2"
-  ".#.", "..."  => "0 closed_last_year 2"
-  "ab.", "ba."  => "1 0 2"
-  "a..", "..a"  => "holiday_last_year 1 0"
-  "a..", "...a" => "holiday_last_year 1 2 0"
-  "A..", "a.."  => "closed_last_year 1 2"
-  "a..", "b.."  => "no_holiday_last_year 1 2"
-  "...", ".a."  => "0 no_holiday_last_year 2"
-  ".a.", "..."  => "0 holiday_last_year 2"
+  "...", "..."   => "0 1 2"
+  "...", "...."  => "0 1 2 extra_week"
+  "...", ".#."   => "0 closed 2"
+  ".#.", "..."   => "0 closed_last_year 2"
+  "ab.", "ba."   => "1 0 2"
+  "a..", "..a"   => "2 1 0"
+  "ab.", ".ab"   => "2 0 1"
+  "a.b.", ".b.a" => "3 2 1 0"
+  "A..", "..A"   => "2 1 closed"
+  "a.#", "..a"   => "closed_last_year 1 0"
+  "ab.", ".a."   => "holiday_last_year 0 2"
+  "a..", "...a"  => "holiday_last_year 1 2 0"
+  "A..", "a.."   => "closed_last_year 1 2"
+  "a..", "b.."   => "no_holiday_last_year 1 2"
+  "...", ".a."   => "0 no_holiday_last_year 2"
+  ".a.", "..."   => "0 holiday_last_year 2"
 }
 
 test "a holiday two years ago isn't last year's" {
   expect window("a" + ".".repeat(545), "a").outcome(546) == :paired(:holiday, 0)
   expect window("a" + ".".repeat(546), "a").outcome(547) == :left_out(:no_holiday_last_year)
+}
+
+type Mark = ordinary | closed | a | b | c | closed_a
+
+fn draw(marks: [Mark]) -> Text {
+  marks.map(mark => [".", "#", "a", "b", "c", "A"][Int(mark)]).join("")
+}
+
+test "however holidays fall, the search ends and no day is used twice" (
+  last: [Mark; 6],
+  this: [Mark; 7],
+) {
+  used = window(draw(last), draw(this))
+    .outcomes()
+    .filter_map(outcome => if outcome is :paired(_, partner) { partner } else { none })
+  expect Set.of(used).size == used.size
 }
