@@ -36,6 +36,15 @@ pub fn Span.of_days(first: Int, last: Int) -> Span? {
 
 pub fn Span.day_count(self) -> Size { @last.day_number() - @first.day_number() + 1 }
 
+// Returns the date that's `index` days into the span.
+pub fn Span.date_at(self, index: Size) -> Date {
+  require index < @day_count()
+  claim result.day_number() == @first.day_number() + index
+
+  proof time.date_round_trip_from_day(@first.day_number() + index)
+  Date.from_day_number(@first.day_number() + index)
+}
+
 pub fn Span.covers(self, other: Span) -> Bool {
   @first.day_number() <= other.first.day_number() and other.last.day_number() <= @last.day_number()
 }

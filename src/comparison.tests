@@ -1,0 +1,131 @@
+import ./holidays { Holiday }
+import ./samples {
+  AnyCalendar, AnySchedule, closed, date, falls_on, fixed_holiday, nrf, span, trades_on,
+}
+import ./year_end { YearEnd }
+
+fn outcome_on(
+  text: Str,
+  schedule: Schedule,
+  calendar: Calendar = nrf(),
+  alignment: Alignment = :restated,
+) -> Text {
+  today = date(text)
+  compared = compare(calendar.locate(today).year, calendar, schedule, alignment)
+  match (compared.first_where(day => day.date == today) else panic("it's in its year")).outcome {
+    :paired(how, partner) => "{how} {partner}"
+    :left_out(reason) => "{reason}"
+  }
+}
+
+fn store_outcome(text: Str) -> Text {
+  outcome_on(text, Schedule {
+    holidays: [
+      Holiday { name: "Easter", on: :easter },
+      fixed_holiday("Independence Day", 7, 4),
+      fixed_holiday("Christmas Eve", 12, 24),
+      closed(fixed_holiday("Christmas", 12, 25)),
+    ],
+    closures: [span("2024-08-01", "2024-08-07")],
+  })
+}
+
+test store_outcome {
+  "2025-02-02" => "weekday 2024-02-04"
+  "2025-04-20" => "holiday 2024-03-31"
+  "2025-03-30" => "swap 2024-04-21"
+  "2025-07-04" => "holiday 2024-07-04"
+  "2025-07-03" => "swap 2024-07-05"
+  "2025-12-23" => "swap 2024-12-26"
+  "2025-12-24" => "holiday 2024-12-24"
+  "2025-12-25" => "closed"
+  "2024-08-01" => "closed"
+  "2025-07-31" => "closed_last_year"
+  "2024-01-27" => "weekday 2023-01-28"
+  "2024-01-28" => "extra_week"
+}
+
+test "after a 53-week year, week 1 meets week 2 or week 1" {
+  expect outcome_on("2024-02-04", Schedule {}) == "weekday 2023-02-05"
+  expect outcome_on("2024-02-04", Schedule {}, alignment: :same_week) == "weekday 2023-01-29"
+}
+
+test "a holiday at the year end meets last year's, whichever fiscal year that was in" {
+  year_end = YearEnd { rule: :nearest, weekday: :saturday, month: 12 }
+  calendar = Calendar.new(calendar.Rules { year_end, named_for: :end, pattern: [13] })
+  schedule = Schedule { holidays: [fixed_holiday("New Year", 1, 1)] }
+
+  // Fiscal 2020 has two New Year's Days, and fiscal 2022 has none.
+  expect outcome_on("2020-01-01", schedule, calendar) == "holiday 2019-01-01"
+  expect outcome_on("2021-01-01", schedule, calendar) == "holiday 2020-01-01"
+  expect outcome_on("2023-01-01", schedule, calendar) == "holiday 2022-01-01"
+}
+
+test "two holidays that shared a day last year don't both get it" {
+  schedule = Schedule {
+    holidays: [Holiday { name: "Easter", on: :easter }, fixed_holiday("April Fools", 4, 1)],
+  }
+
+  expect outcome_on("2019-04-21", schedule) == "holiday 2018-04-01"
+  expect outcome_on("2019-04-01", schedule) == "no_holiday_last_year"
+}
+
+test "a year whose past is before the year 0 is refused" {
+  expect compare(1, nrf(), Schedule {}) fails :year_out_of_range(1)
+  expect compare(each(2, 9998), nrf(), Schedule {}, each(Alignment.all)) succeeds
+}
+
+fn holiday_on(schedule: Schedule, day: Date) -> Text? {
+  schedule.holidays.first_where(holiday => falls_on(holiday, day)).map(holiday => holiday.name)
+}
+
+type RecentYear = Int where 2017 <= it <= 2026
+
+test "every pair is fair, and no fair pair is missed" (
+  any_calendar: AnyCalendar,
+  any_schedule: AnySchedule,
+  year: RecentYear,
+  alignment: Alignment,
+) {
+  (calendar, schedule) = (any_calendar.build(), any_schedule.build())
+  (this_year, last_year) = (calendar.year(year), calendar.year(year - 1))
+  compared = compare(year, calendar, schedule, alignment)
+  expect compared.map(day => day.date) == this_year.dates.first.through(this_year.dates.last)
+
+  last_dates = last_year.dates.first.through(last_year.dates.last)
+  skipped_days = if alignment == :restated and last_year.week_count == 53 { 7 } else { 0 }
+  var used = Set<Date>()
+  for index, day in compared {
+    holiday = holiday_on(schedule, day.date)
+    expect day.holiday == holiday
+    if day.outcome is :paired(how, partner) {
+      expect not used.has(partner)
+      used.add(partner)
+      expect trades_on(schedule, day.date) and trades_on(schedule, partner)
+      expect holiday_on(schedule, partner) == holiday
+      expect (how == :holiday) == (holiday is not none)
+      expect if how == :holiday {
+        330 <= time.days_between(partner, day.date) <= 400
+      } else {
+        last_dates.has(partner)
+      }
+
+      if how == :weekday { expect partner.weekday() == day.date.weekday() }
+    }
+
+    if not trades_on(schedule, day.date) { continue }
+    wanted = if holiday is none {
+      last_dates.get(index + skipped_days)
+    } else {
+      (day.date.plus_days(-400) else panic("in range")).through(day.date)
+        .first_items(71)
+        .first_where(earlier => holiday_on(schedule, earlier) == holiday)
+    }
+
+    if wanted is some(fair)
+        and trades_on(schedule, fair)
+        and holiday_on(schedule, fair) == holiday {
+      expect day.outcome == :paired(if holiday is none { :weekday } else { :holiday }, fair)
+    }
+  }
+}
