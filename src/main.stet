@@ -4,6 +4,8 @@ import io
 import system
 import time { Date }
 import ./amounts { Amount }
+import ./calendar
+import ./comparison { Alignment, compare }
 import ./reports
 import ./setup { Setup }
 
@@ -12,8 +14,16 @@ type Command =
   | calendar(setup: cli.File, year: Int)  // list the periods of a fiscal year
   | locate(setup: cli.File, dates: Dates)  // find the fiscal year, period and week of each date
   | spread(setup: cli.File, amounts: cli.File)  // spread a CSV file's amounts over their periods
+  | compare(setup: cli.File, year: Int, CompareOptions)  // pair trading days with last year's
 
 Command is cli.Cli
+
+data CompareOptions {
+  period: Int?,                  // print only this period
+  align: Alignment = :restated,  // which weeks match after a 53-week year
+}
+
+CompareOptions is cli.Cli { align as "--align" }
 
 type Dates = List<Date> where it.size > 0
 
@@ -33,12 +43,23 @@ fn read_amounts(file: cli.File) -> List<Amount> {
   amounts.parse(text) catch e { fail BadFile { name: file.text(), reason: "{e}" } }
 }
 
+fn comparison_table(setup: Setup, year: Int, options: CompareOptions) -> Text {
+  var days = compare(year, setup.calendar, setup.schedule, options.align)
+  if options.period is some(period) {
+    days.retain(day => setup.calendar.locate(day.date).period == period)
+    if days.is_empty() { fail calendar.Problem.no_such_period(period) }
+  }
+
+  reports.pairs(setup.calendar, days)
+}
+
 // Returns the whole table, so that a command that fails has printed none of it.
 fn run(command: Command) -> Text {
   match command {
     :calendar(file, year) => reports.periods(read_setup(file).calendar.year(year))
     :locate(file, dates) => reports.positions(read_setup(file).calendar, dates)
     :spread(file, amounts_file) => reports.pieces(read_setup(file), read_amounts(amounts_file))
+    :compare(file, year, options) => comparison_table(read_setup(file), year, options)
   }
 }
 

@@ -82,6 +82,40 @@ test "one bad amount stops them all, and its line is named" with scenarios {
   })
 }
 
+test "compare lists trading days, with a partner or a reason" with scenarios {
+  with_tool(() => {
+    lines = run_command("compare nrf.json 2025").stdout.lines().map(line => Text(line))
+    expect lines[..2]
+      == ["date,period,week,holiday,last_year,match,reason", "2025-02-02,1,1,,2024-02-04,weekday,"]
+    expect lines.has("2025-04-18,3,11,Good Friday,2024-03-29,holiday,")
+    expect lines.has("2025-03-28,2,8,,2024-04-19,swap,")
+    expect lines.has("2025-07-31,6,26,,,none,closed_last_year")
+
+    // The store is closed for Easter, Thanksgiving and Christmas.
+    expect lines.size == 1 + 364 - 3
+    expect not lines.any(line => line.starts_with("2025-04-20"))
+  })
+}
+
+test "the periods' comparisons add up to the year's" with scenarios {
+  with_tool(() => {
+    var rows = ""
+    for period in 1..=12 {
+      rows += run_command("compare nrf.json 2024 --period {period}").stdout.cut('\n').1 else ""
+    }
+
+    expect run_command("compare nrf.json 2024").stdout.cut('\n').1 == rows
+    expect run_command("compare nrf.json 2024 --period 13") == refused("there's no period 13")
+  })
+}
+
+test "compare can match weeks by their numbers" with scenarios {
+  with_tool(() => {
+    expect run_command("compare nrf.json 2024 --align same-week").stdout.lines()[1]
+      == "2024-02-04,1,1,,2023-01-29,weekday,"
+  })
+}
+
 // Runs a command on the example setup with one change.
 fn run_with_setup(part: Str, replacement: Str) -> CommandResult {
   write_file("bad.json", example_setup.replace(part, replacement))

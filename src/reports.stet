@@ -3,6 +3,7 @@ import csv
 import time { Date }
 import ./calendar { Calendar, FiscalYear }
 import ./amounts { Amount }
+import ./comparison { ComparedDay }
 import ./setup { Setup }
 import ./spreading { spread }
 
@@ -54,6 +55,24 @@ pub fn pieces(setup: Setup, amounts: [Amount]) -> Text {
         "{piece.amount}",
       ])
     }
+  }
+
+  out.take_text()
+}
+
+// Has a row for each trading day, so that one with no partner doesn't go unnoticed.
+pub fn pairs(calendar: Calendar, days: [ComparedDay]) -> Text {
+  var out = new_table(["date", "period", "week", "holiday", "last_year", "match", "reason"])
+  for day in days {
+    (last_year, how, why_not) = match day.outcome {
+      :paired(kind, partner) => ("{partner}", kind.name, "")
+      :left_out(:closed) => continue
+      :left_out(reason) => ("", "none", reason.name)
+    }
+
+    at = calendar.locate(day.date)
+    holiday = day.holiday else ""
+    out.write_row(["{day.date}", "{at.period}", "{at.week}", holiday, last_year, how, why_not])
   }
 
   out.take_text()

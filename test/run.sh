@@ -16,6 +16,9 @@ expect_line 2024-02-03,2023,12,53,7
 "$PROGRAM" spread "$examples/nrf.json" "$examples/amounts.csv" > out
 expect_line insurance,2024,2,2024-03-03,2024-04-06,34,trading_days,3777.78
 
+"$PROGRAM" compare "$examples/nrf.json" 2025 --period 3 > out
+expect_line '2025-04-18,3,11,Good Friday,2024-03-29,holiday,'
+
 code=0
 "$PROGRAM" calendar missing.json 2023 2> out || code=$?
 [ "$code" = 2 ]
