@@ -126,6 +126,22 @@ pub data FiscalYear { name: Int, dates: Span, week_count: Int, periods: List<Per
 pub data Period { number: Int, dates: Span, week_count: Int }
 
 pub fn Calendar.year(self, name: Int) -> FiscalYear {
+  // These are the same bounds that `locate` goes by.
+  claim if succeeds {
+    result.dates.first.day_number() == @year_end.last_day(name + @name_lag() - 1) + 1
+      and result.dates.last.day_number() == @year_end.last_day(name + @name_lag())
+      and result.dates.day_count() == 7 * result.week_count
+      and result.periods.size == @period_weeks.size
+  }
+
+  claim if succeeds {
+    every i, period in result.periods {
+      period.number == i + 1
+        and period.dates.first.day_number() == @period_start(name + @name_lag(), i)
+        and period.dates.last.day_number() == @period_start(name + @name_lag(), i + 1) - 1
+    }
+  }
+
   too_far = Problem.year_out_of_range(name)
   year = (time.Year.of(name) else fail too_far) + @name_lag()
   dates = Span.of_days(@year_end.last_day(year - 1) + 1, @year_end.last_day(year)) else fail too_far
