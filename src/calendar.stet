@@ -37,7 +37,7 @@ pub type Calendar {
   claim @period_weeks.sum() == 52
   claim @long_period < @period_weeks.size
 
-pub fn Calendar.new(rules: Rules) -> Calendar {
+pub fn Calendar.new(rules: Rules) -> Calendar fails Problem {
   var period_weeks = List<Weeks>()
   while not rules.pattern.is_empty() and period_weeks.sum() < 52 {
     period_weeks.extend(rules.pattern)
@@ -125,7 +125,7 @@ pub proof fn periods_fill_the_year(calendar: Calendar, year: Year, earlier: Size
 pub data FiscalYear { name: Int, dates: Span, week_count: Int, periods: List<Period> }
 pub data Period { number: Int, dates: Span, week_count: Int }
 
-pub fn Calendar.year(self, name: Int) -> FiscalYear {
+pub fn Calendar.year(self, name: Int) -> FiscalYear fails Problem {
   // These are the same bounds that `locate` goes by.
   claim if succeeds {
     result.dates.first.day_number() == @year_end.last_day(name + @name_lag() - 1) + 1
@@ -163,7 +163,7 @@ pub fn Calendar.year(self, name: Int) -> FiscalYear {
 // The part of a span that's in one period.
 pub data Part { year: Int, period: Int, dates: Span }
 
-pub spec fn Calendar.holds(self, part: Part) -> Bool {
+internal spec fn Calendar.holds(self, part: Part) -> Bool {
   year = part.year + @name_lag()
   -2 <= year <= 10_002
     and 1 <= part.period <= @period_weeks.size

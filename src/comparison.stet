@@ -58,6 +58,16 @@ pub fn compare(
 
   window = Window { days: schedule.days(dates), start: year_and_a_half, weekday_gap: 7 * week_gap }
   outcomes = window.outcomes()
+
+  // These steps keep the proof of the last claim quick.
+  prove window.weekday_gap is 364 | 371
+  prove every i, outcome in outcomes {
+    if outcome is :paired(how, partner) {
+      (how == :holiday) == (window.days[window.start + i].holiday is not none)
+        and (how != :weekday or window.start + i - partner == window.weekday_gap)
+    }
+  }
+
   List.filled_by(outcomes.size, i => ComparedDay {
     date: dates.date_at(window.start + i),
     holiday: window.days[window.start + i].holiday.map(index => schedule.holidays[index].name),

@@ -20,7 +20,7 @@ pub fn Span.of(first: Date, last: Date) -> Span? {
 }
 
 // Returns none unless the days are in order, and in the years 0 to 9999.
-pub fn Span.of_days(first: Int, last: Int) -> Span? {
+internal fn Span.of_days(first: Int, last: Int) -> Span? {
   claim (result is not none) == (-719_528 <= first <= last <= 2_932_896)
   claim if result is some(span) {
     span.first.day_number() == first and span.last.day_number() == last
@@ -52,7 +52,7 @@ pub fn Span.covers(self, other: Span) -> Bool {
 pub fn weekday_of(day: Day) -> Weekday { Weekday.all[(day + 3).floor_mod(7)] }
 
 // Returns the last `weekday` that isn't after `day`.
-pub fn Weekday.on_or_before(self, day: Day) -> Int {
+internal fn Weekday.on_or_before(self, day: Day) -> Int {
   claim day - 6 <= result <= day
   claim (result + 3).floor_mod(7) == Int(self)
 

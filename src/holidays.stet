@@ -41,7 +41,7 @@ fn are_yearly(dates: [Date]) -> Bool {
 }
 
 // Returns the days in a span on which the holiday falls, in order.
-pub fn Holiday.days_within(self, span: Span) -> List<Int> {
+internal fn Holiday.days_within(self, span: Span) -> List<Int> {
   claim every day in result { span.first.day_number() <= day <= span.last.day_number() }
 
   // The offset can bring in a date from the year before or after.

@@ -18,7 +18,7 @@ fn have_own_names(holidays: [Holiday]) -> Bool {
 pub data StoreDay { is_open: Bool, holiday: Size? }
 
 // Whether the store is shut, leaving holidays aside.
-pub spec fn Schedule.is_shut(self, day: days.Day) -> Bool {
+internal spec fn Schedule.is_shut(self, day: days.Day) -> Bool {
   @closed_weekdays.has(days.weekday_of(day)) or any closure in @closures {
     closure.first.day_number() <= day <= closure.last.day_number()
   }

@@ -11,7 +11,7 @@ pub type Rule =
 // For example, "the Saturday nearest to the end of January".
 pub data YearEnd is Json { rule: Rule, weekday: Weekday, month: time.Month }
 
-pub fn YearEnd.last_day(self, year: Year) -> Day {
+internal fn YearEnd.last_day(self, year: Year) -> Day {
   spec days_late = result - month_end(year, @month)
 
   claim days.weekday_of(result) == @weekday
@@ -25,7 +25,7 @@ pub fn YearEnd.last_day(self, year: Year) -> Day {
   @weekday.on_or_before(month_end(year, @month) + leeway)
 }
 
-pub fn YearEnd.week_count(self, year: Year) -> Int {
+internal fn YearEnd.week_count(self, year: Year) -> Int {
   require year > -10
   claim result == 52 or result == 53
   claim @last_day(year) == @last_day(year - 1) + 7 * result
@@ -33,7 +33,7 @@ pub fn YearEnd.week_count(self, year: Year) -> Int {
   (@last_day(year) - @last_day(year - 1)) / 7
 }
 
-pub fn YearEnd.year_of(self, day: DayNumber) -> Year {
+internal fn YearEnd.year_of(self, day: DayNumber) -> Year {
   claim -2 <= result <= 10_002
   claim @last_day(result - 1) < day <= @last_day(result)
 

@@ -1,0 +1,70 @@
+// A retail fiscal calendar: years of whole weeks, amounts spread over their periods, and a fair
+// day from last year for each trading day. This is all that other programs see of the library.
+
+pub module
+
+import ./src/calendar
+import ./src/comparison
+import ./src/days
+import ./src/holidays
+import ./src/matching
+import ./src/schedule
+import ./src/spreading
+import ./src/year_end
+
+pub type Span = days.Span
+pub type Weekday = days.Weekday
+
+// Make a Calendar from its Rules, and then ask it for a `year`, or to `locate` a date.
+pub type Calendar = calendar.Calendar
+pub type Rules = calendar.Rules
+pub type YearEnd = year_end.YearEnd
+pub type YearEndRule = year_end.Rule
+pub type Naming = calendar.Naming
+pub type Weeks = calendar.Weeks
+pub type Problem = calendar.Problem
+pub type FiscalYear = calendar.FiscalYear
+pub type Period = calendar.Period
+pub type Position = calendar.Position
+pub type Part = calendar.Part
+
+// Each store has a Schedule of its holidays and closures.
+pub type Schedule = schedule.Schedule
+pub type StoreDay = schedule.StoreDay
+pub type Holidays = schedule.Holidays
+pub type Holiday = holidays.Holiday
+pub type HolidayName = holidays.Name
+pub type HolidayOffset = holidays.Offset
+pub type HolidayRule = holidays.Rule
+pub type MonthDay = holidays.MonthDay
+pub type NthWeekday = holidays.NthWeekday
+pub type Nth = holidays.Nth
+pub type Listed = holidays.Listed
+
+pub type Money = spreading.Money
+pub type Spread = spreading.Spread
+pub type Basis = spreading.Basis
+pub type Piece = spreading.Piece
+
+// Spreads an amount over the periods that its dates touch, by the store's trading days.
+pub fn spread(amount: Money, dates: Span, fiscal_calendar: Calendar, store: Schedule) -> Spread {
+  claim result.pieces.sum(piece => piece.amount.units) == amount.units
+
+  spreading.spread(amount, dates, fiscal_calendar, store)
+}
+
+pub type Alignment = comparison.Alignment
+pub type ComparedDay = comparison.ComparedDay
+pub type Outcome<Day> = matching.Outcome<Day>
+pub type Match = matching.Match
+pub type Reason = matching.Reason
+
+// Returns every day of a fiscal year, each with its partner from last year or why it has none.
+pub fn compare(
+  year: Int,
+  fiscal_calendar: Calendar,
+  store: Schedule,
+  alignment: Alignment = :restated,
+) -> List<ComparedDay> fails Problem {
+  comparison.compare(year, fiscal_calendar, store, alignment)
+}
