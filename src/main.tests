@@ -49,9 +49,8 @@ test "spread prints each amount's pieces" with scenarios {
       "insurance,2024,1,2024-02-04,2024-03-02,28,trading_days,3111.11",
       "insurance,2024,2,2024-03-03,2024-04-06,34,trading_days,3777.78",
       "insurance,2024,3,2024-04-07,2024-05-04,28,trading_days,3111.11",
-      // The CSV writer quotes a whole row if a cell starts with a sign.
-      `"rebate","2023","12","2024-02-01","2024-02-03","3","trading_days","-51.72"`,
-      `"rebate","2024","1","2024-02-04","2024-02-29","26","trading_days","-448.28"`,
+      "rebate,2023,12,2024-02-01,2024-02-03,3,trading_days,-51.72",
+      "rebate,2024,1,2024-02-04,2024-02-29,26,trading_days,-448.28",
       "refit,2024,6,2024-08-01,2024-08-03,3,calendar_days,900.00",
       "refit,2024,7,2024-08-04,2024-08-07,4,calendar_days,1200.00",
     ])
@@ -68,7 +67,7 @@ test "an id is quoted, and can't run as a formula" with scenarios {
     result = spread_rows("\"a, b\",2024-02-04,2024-02-04,1\n=1+1,2024-02-04,2024-02-04,2\n")
     expect result.stdout.lines()[1..] == [
       `"a, b",2024,1,2024-02-04,2024-02-04,1,trading_days,1.00`,
-      `"'=1+1","2024","1","2024-02-04","2024-02-04","1","trading_days","2.00"`,
+      `"'=1+1",2024,1,2024-02-04,2024-02-04,1,trading_days,2.00`,
     ]
   })
 }

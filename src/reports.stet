@@ -1,79 +1,71 @@
 // The library's answers as CSV tables.
 import csv
 import time { Date }
-import ./calendar { Calendar, FiscalYear }
 import ./amounts { Amount }
+import ./calendar { Calendar, FiscalYear }
 import ./comparison { ComparedDay }
 import ./setup { Setup }
 import ./spreading { spread }
 
-// The tables are for spreadsheets, so no name from the input may run as a formula.
-fn new_table(header: [Text]) -> csv.Writer {
-  var out = csv.Writer.for_people(',', line_ending: :lf)
-  out.write_row(header)
-  out
+// Quotes a name from the input if it needs that, and keeps a spreadsheet from running it as a
+// formula. Whole rows don't go through the writer, since it would quote every cell beside a
+// negative number, and tools such as awk would then read refunds as 0.
+fn name_cell(name: Str) -> Text {
+  if name.is_empty() { return "" }
+
+  var writer = csv.Writer.for_people(',', line_ending: :lf)
+  writer.write_cell(name)
+  writer.take_text().trim_suffix("\n")
 }
 
 pub fn periods(year: FiscalYear) -> Text {
-  var out = new_table(["year", "period", "first", "last", "weeks"])
+  var out = "year,period,first,last,weeks\n"
   for period in year.periods {
-    out.write_row([
-      "{year.name}",
-      "{period.number}",
-      "{period.dates.first}",
-      "{period.dates.last}",
-      "{period.week_count}",
-    ])
+    dates = period.dates
+    out.add("{year.name},{period.number},{dates.first},{dates.last},{period.week_count}\n")
   }
 
-  out.take_text()
+  out
 }
 
 pub fn positions(calendar: Calendar, dates: [Date]) -> Text {
-  var out = new_table(["date", "year", "period", "week", "day"])
+  var out = "date,year,period,week,day\n"
   for date in dates {
     at = calendar.locate(date)
-    out.write_row(["{date}", "{at.year}", "{at.period}", "{at.week}", "{at.day_of_week}"])
+    out.add("{date},{at.year},{at.period},{at.week},{at.day_of_week}\n")
   }
 
-  out.take_text()
+  out
 }
 
 pub fn pieces(setup: Setup, amounts: [Amount]) -> Text {
-  var out = new_table(["id", "year", "period", "first", "last", "days", "basis", "amount"])
+  var out = "id,year,period,first,last,days,basis,amount\n"
   for row in amounts {
+    id = name_cell(row.id)
     result = spread(row.amount, row.dates(), setup.calendar, setup.schedule)
     for piece in result.pieces {
-      out.write_row([
-        row.id,
-        "{piece.part.year}",
-        "{piece.part.period}",
-        "{piece.part.dates.first}",
-        "{piece.part.dates.last}",
-        "{piece.days}",
-        result.basis.name,
-        "{piece.amount}",
-      ])
+      part = piece.part
+      out.add("{id},{part.year},{part.period},{part.dates.first},{part.dates.last},")
+      out.add("{piece.days},{result.basis},{piece.amount}\n")
     }
   }
 
-  out.take_text()
+  out
 }
 
 // Has a row for each trading day, so that one with no partner doesn't go unnoticed.
 pub fn pairs(calendar: Calendar, days: [ComparedDay]) -> Text {
-  var out = new_table(["date", "period", "week", "holiday", "last_year", "match", "reason"])
+  var out = "date,period,week,holiday,last_year,match,reason\n"
   for day in days {
-    (last_year, how, why_not) = match day.outcome {
-      :paired(kind, partner) => ("{partner}", kind.name, "")
+    outcome = match day.outcome {
+      :paired(how, partner) => "{partner},{how},"
       :left_out(:closed) => continue
-      :left_out(reason) => ("", "none", reason.name)
+      :left_out(reason) => ",none,{reason}"
     }
 
     at = calendar.locate(day.date)
-    holiday = day.holiday else ""
-    out.write_row(["{day.date}", "{at.period}", "{at.week}", holiday, last_year, how, why_not])
+    out.add("{day.date},{at.period},{at.week},{name_cell(day.holiday else "")},{outcome}\n")
   }
 
-  out.take_text()
+  out
 }
