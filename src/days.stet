@@ -26,8 +26,6 @@ internal fn Span.of_days(first: Int, last: Int) -> Span? {
     span.first.day_number() == first and span.last.day_number() == last
   }
 
-  proof time.date_round_trip_from_day(first)
-  proof time.date_round_trip_from_day(last)
   Span.of(
     Date.from_day_number(try DayNumber.of(first)),
     Date.from_day_number(try DayNumber.of(last)),
@@ -41,7 +39,6 @@ pub fn Span.date_at(self, index: Size) -> Date {
   require index < @day_count()
   claim result.day_number() == @first.day_number() + index
 
-  proof time.date_round_trip_from_day(@first.day_number() + index)
   Date.from_day_number(@first.day_number() + index)
 }
 

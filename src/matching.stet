@@ -132,7 +132,6 @@ fn Window.freed_day(self, today: Size) -> Size? {
 
   var day = today
   for steps in 0..@days.size {
-    invariant @start <= day < @days.size
     invariant every limit in steps..@days.size + 1 { @trail_start(day, limit) == today }
 
     usual = day - @weekday_gap

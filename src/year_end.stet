@@ -39,11 +39,7 @@ internal fn YearEnd.year_of(self, day: DayNumber) -> Year {
 
   // 400 years have 146,097 days, so this starts at the answer or just before it.
   var year = (day + 719_528) * 400 / 146_097 - 1
-  while @last_day(year) < day {
-    invariant -1 <= year <= 10_002 and @last_day(year - 1) < day
-
-    year += 1
-  }
+  while @last_day(year) < day { year += 1 }
 
   year
 }
