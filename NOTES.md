@@ -19,3 +19,15 @@ The spec is silent on these. Each has the answer that the program gives today.
 5. No day from last year is used twice in one comparison.
 6. Matching a holiday outranks matching a weekday.
 7. A closed day is never compared, in either year.
+
+## Other rules
+- Dates run from the year 0 to 9999. Any of them can be located or spread over, but a year can't be listed or compared if that needs a date outside the range. A comparison looks back 546 days.
+- Amounts have at most two decimal places, and may be negative. Pieces are rounded toward zero, and the cents left over go to those that lost the most, or to the earlier of two. So a refund mirrors its charge.
+- A period that an amount touches only on closed days gets a piece of 0.00.
+- A day with two holidays counts as the one that's listed first, though either can close the store. The other holiday has no match the next year.
+- A holiday's match is the last time that it took place, up to a year and a half earlier. So listed dates have to be in order and more than 183 days apart, and each day of a festival is a holiday of its own. Past the end of its list, a holiday doesn't take place.
+- Holidays need different names, and an offset is at most 365 days either way. A holiday on a weekend isn't moved to a weekday.
+- A comparison is of one fiscal year. `--period` prints some of its rows, and never changes a partner.
+- An unknown field in the setup is refused. Extra columns in the amounts file are ignored, and spaces around a cell are dropped.
+- One bad amount refuses the whole file, and nothing is printed.
+- An id or a holiday name that a spreadsheet would run as a formula is printed with a ' before it.
