@@ -89,13 +89,16 @@ Proved, for every call that returns:
 - A spread amount's pieces add up to it exactly. They cover its dates with no gap or overlap, and
   each lies in the period that it names and is less than a cent from its share by days.
 - A day in a closure, on a closed weekday or on a closed holiday isn't a trading day.
-- No day from last year is used twice in a comparison, and both days of a pair are trading days.
-- A holiday is only paired with the same holiday, and gets last year's whenever the store traded on
-  both. An ordinary day gets its usual partner whenever both are ordinary trading days.
+- No day from last year is used twice in a comparison, and no pair has a day in a closure or on a
+  closed weekday.
+- Given each day's holiday and whether it's a trading day, the matching pairs only trading days. It
+  pairs a holiday only with the same holiday, and with last year's whenever the store traded on both.
+  An ordinary day gets its usual partner whenever both are ordinary trading days. Handing it the
+  right days, and turning its answers into dates, is only tested.
 
 Only tested:
-- The dates of month ends and holidays, which holiday a day counts as, and that a holiday closes the
-  store only if it's marked so.
+- Weekdays, the dates of month ends and holidays, which holiday a day counts as, and that a holiday
+  closes the store only if it's marked so.
 - That periods follow the pattern, which one gets the extra week, what a year is called, and which
   weeks each alignment matches.
 - Which piece gets an odd cent, and that a swap is found when there is one.
