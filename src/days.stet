@@ -63,3 +63,14 @@ pub fn month_end(year: Year, month: time.Month) -> Day {
   leap_days = years.floor_div(4) - years.floor_div(100) + years.floor_div(400)
   365 * years + leap_days + (153 * months + 2) / 5 - 719_469
 }
+
+// Year ends and holidays are stated by `weekday_of` and `month_end`, so this ties those to the
+// standard library's calendar.
+pub proof fn agrees_with_dates(date: Date) {
+  spec days_left = time.days_in_month(date.year, date.month) - date.day
+
+  claim Int(weekday_of(date.day_number())) + 1 == date.weekday()
+  claim month_end(date.year, date.month) == date.day_number() + days_left
+
+  time.day_number_matches_epoch_day(date)
+}
