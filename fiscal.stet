@@ -4,6 +4,7 @@
 pub module
 
 import ./src/calendar
+import ./src/calendar_rules
 import ./src/comparison
 import ./src/days
 import ./src/holidays
@@ -17,16 +18,16 @@ pub type Weekday = days.Weekday
 
 // Make a Calendar from its Rules, and then ask it for a `year`, or to `locate` a date.
 pub type Calendar = calendar.Calendar
-pub type Rules = calendar.Rules
+pub type Rules = calendar_rules.Rules
 pub type YearEnd = year_end.YearEnd
 pub type YearEndRule = year_end.Rule
-pub type Naming = calendar.Naming
-pub type Weeks = calendar.Weeks
+pub type Naming = calendar_rules.Naming
+pub type Weeks = calendar_rules.Weeks
 pub type Problem = calendar.Problem
 pub type FiscalYear = calendar.FiscalYear
 pub type Period = calendar.Period
 pub type Position = calendar.Position
-pub type Part = calendar.Part
+pub type Part = calendar_rules.Part
 
 // Each store has a Schedule of its holidays and closures.
 pub type Schedule = schedule.Schedule

@@ -1,19 +1,8 @@
 // A fiscal calendar: years of whole weeks, which a pattern divides into periods.
 import time { Date, DayNumber }
+import ./calendar_rules { Naming, Part, Rules, Weeks }
 import ./days { Span, Year }
 import ./year_end { YearEnd }
-
-// Whether a year from February 2023 to January 2024 is called 2023 or 2024.
-pub type Naming = start | end
-
-pub type Weeks = Int where 1 <= it <= 52
-
-pub data Rules {
-  year_end: YearEnd,
-  named_for: Naming,
-  pattern: List<Weeks>,            // weeks in each period, repeated to fill 52, such as [4, 5, 4]
-  extra_week_period: Int? = none,  // the period that grows in a 53-week year, or else the last
-}
 
 pub type Problem = bad_pattern | no_such_period(Int) | year_out_of_range(Int)
 
@@ -159,9 +148,6 @@ pub fn Calendar.year(self, name: Int) -> FiscalYear fails Problem {
 
   FiscalYear { name, dates, week_count: @year_end.week_count(year), periods }
 }
-
-// The part of a span that's in one period.
-pub data Part { year: Int, period: Int, dates: Span }
 
 internal spec fn Calendar.holds(self, part: Part) -> Bool {
   year = part.year + @name_lag()

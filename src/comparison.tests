@@ -1,3 +1,4 @@
+import ./calendar_rules { Rules }
 import ./holidays { Holiday }
 import ./samples {
   AnyCalendar, AnySchedule, closed, date, falls_on, fixed_holiday, nrf, span, trades_on,
@@ -52,7 +53,7 @@ test "after a 53-week year, week 1 meets week 2 or week 1" {
 
 test "a holiday at the year end meets last year's, whichever fiscal year that was in" {
   year_end = YearEnd { rule: :nearest, weekday: :saturday, month: 12 }
-  calendar = Calendar.new(calendar.Rules { year_end, named_for: :end, pattern: [13] })
+  calendar = Calendar.new(Rules { year_end, named_for: :end, pattern: [13] })
   schedule = Schedule { holidays: [fixed_holiday("New Year", 1, 1)] }
 
   // Fiscal 2020 has two New Year's Days, and fiscal 2022 has none.

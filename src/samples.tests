@@ -1,6 +1,7 @@
 // Helpers that several modules' tests share.
 import time { Date }
-import ./calendar { Calendar, Naming, Rules, Weeks }
+import ./calendar { Calendar }
+import ./calendar_rules { Naming, Rules, Weeks }
 import ./days { Span, Weekday }
 import ./holidays { Holiday, MonthDay, Name, NthWeekday }
 import ./schedule { Schedule }

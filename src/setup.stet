@@ -1,6 +1,7 @@
 // The setup file, in which a business describes its calendar and a store's schedule as JSON.
 import json { Json }
-import ./calendar { Calendar, Naming, Rules, Weeks }
+import ./calendar { Calendar }
+import ./calendar_rules { Naming, Rules, Weeks }
 import ./days { Span, Weekday }
 import ./schedule { Holidays, Schedule }
 import ./year_end { YearEnd }

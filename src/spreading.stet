@@ -1,5 +1,6 @@
 // Spreads an amount over the periods that its dates cover.
-import ./calendar { Calendar, Part }
+import ./calendar { Calendar }
+import ./calendar_rules { Part }
 import ./days { Span }
 import ./schedule { Schedule, StoreDay }
 
