@@ -1,4 +1,6 @@
+import ./calendar_rules { Naming }
 import ./samples { AnyCalendar, date, nrf, nrf_rules, span }
+import ./year_end { YearEnd }
 
 test "the NRF's 2023 has its extra week in January" {
   year = nrf().year(2023)

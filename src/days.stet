@@ -10,6 +10,9 @@ pub type Year = Int where -10 <= it <= 10_010
 // A day in such a year.
 pub type Day = Int where -730_000 <= it <= 2_940_000
 
+// Whether a day is in the years 0 to 9999.
+pub spec fn is_date(day: Int) -> Bool { -719_528 <= day <= 2_932_896 }
+
 // The dates from `first` to `last`, including both.
 pub data Span { first: Date, last: Date }
   where first.day_number() <= last.day_number(), "ends before it starts"
