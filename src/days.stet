@@ -77,3 +77,13 @@ pub proof fn agrees_with_dates(date: Date) {
 
   time.day_number_matches_epoch_day(date)
 }
+
+// A date is in no year but its own, and only the two beside that are within 365 days of it.
+internal proof fn years_apart(date: Date, year: Year) {
+  claim if year < date.year { month_end(year, 12) < date.day_number() }
+  claim if year > date.year { date.day_number() < month_end(year, 1) - 30 }
+  claim if year < date.year - 1 { month_end(year, 12) + 365 < date.day_number() }
+  claim if year > date.year + 1 { date.day_number() + 365 < month_end(year, 1) - 30 }
+
+  agrees_with_dates(date)
+}

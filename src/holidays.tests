@@ -59,6 +59,20 @@ test "Easter agrees with another formula in every year" {
   }
 }
 
+// Meeus's formula gives a date in the Julian calendar, whose March 1 of the year 0 was
+// day -719,470.
+fn meeus_orthodox_easter(year: time.Year) -> Date {
+  d = (19 * (year % 19) + 15) % 30
+  e = (2 * (year % 4) + 4 * (year % 7) - d + 34) % 7
+  Date.from_day_number(-719_470 + 365 * year + year / 4 + 21 + d + e)
+}
+
+test "Orthodox Easter agrees with another formula in every year" {
+  for year in 0..=9999 {
+    expect Date.from_day_number(orthodox_easter(year)) == meeus_orthodox_easter(year)
+  }
+}
+
 test "an nth weekday agrees with a search of the month" (rule: NthWeekday, year: time.Year) {
   month = time.YearMonth { year, month: rule.month }
   found = month.first_day()
