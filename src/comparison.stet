@@ -29,11 +29,11 @@ pub fn compare(
     }
   }
 
-  // A day that the store was shut isn't used.
+  // A day that the store was closed isn't used, in either year.
   claim if succeeds {
     every day in result {
       if day.outcome is :paired(_, partner) {
-        not schedule.is_shut(day.date.day_number()) and not schedule.is_shut(partner.day_number())
+        schedule.trades_on(day.date.day_number()) and schedule.trades_on(partner.day_number())
       }
     }
   }

@@ -17,11 +17,23 @@ fn have_own_names(holidays: [Holiday]) -> Bool {
 // `holiday` is an index into the schedule's holidays.
 pub data StoreDay { is_open: Bool, holiday: Size? }
 
-// Whether the store is shut, leaving holidays aside.
-internal spec fn Schedule.is_shut(self, day: days.Day) -> Bool {
-  @closed_weekdays.has(days.weekday_of(day)) or any closure in @closures {
-    closure.first.day_number() <= day <= closure.last.day_number()
-  }
+// The store trades unless a weekday, a closure or a holiday that's marked closed shuts it.
+pub spec fn Schedule.trades_on(self, day: Int) -> Bool {
+  opaque
+
+  days.is_date(day)
+    and not @closed_weekdays.has(days.weekday_of(day))
+    and not @closures.any(closure => closure.first.day_number() <= day <= closure.last.day_number())
+    and not @holidays.any(holiday => holiday.closed and holiday.falls_on(day))
+}
+
+// The index of the holiday that a day counts as.
+pub spec fn Schedule.holiday_on(self, day: Int) -> Int? {
+  opaque
+
+  claim if result is some(index) { 0 <= index < @holidays.size }
+
+  @holidays.find_where(holiday => holiday.falls_on(day))
 }
 
 // Describes each day of a span, in order.
@@ -29,23 +41,8 @@ pub fn Schedule.days(self, span: Span) -> List<StoreDay> {
   spec start = span.first.day_number()
 
   claim result.size == span.last.day_number() - start + 1
-  claim every at, day in result {
-    if @is_shut(start + at) { not day.is_open }
-  }
-
-  claim every at, day in result {
-    day.is_open or @is_shut(start + at) or day.holiday is not none
-  }
-
-  claim every holiday in @holidays {
-    every day in holiday.days_within(span) {
-      if holiday.closed { not result[day - start].is_open }
-    }
-  }
-
-  claim every day in result {
-    if day.holiday is some(index) { index < @holidays.size }
-  }
+  claim every at, day in result { day.is_open == @trades_on(start + at) }
+  claim every at, day in result { day.holiday == @holiday_on(start + at) }
 
   first = span.first.day_number()
   last = span.last.day_number()
@@ -54,14 +51,44 @@ pub fn Schedule.days(self, span: Span) -> List<StoreDay> {
     holiday: none,
   })
 
-  for closure in @closures {
+  for done, closure in @closures {
+    invariant every at, store_day in found {
+      store_day.is_open
+        == (not @closed_weekdays.has(days.weekday_of(first + at))
+          and not @closures[..done].any(
+            other => other.first.day_number() <= first + at <= other.last.day_number()
+          ))
+    }
+
     for day in max(closure.first.day_number(), first)..min(closure.last.day_number(), last) + 1 {
       found[day - first].is_open = false
     }
   }
 
+  spec without_holidays = found
   for index, holiday in @holidays {
-    for day in holiday.days_within(span) {
+    invariant every at, store_day in found {
+      store_day.is_open
+        == (without_holidays[at].is_open
+          and not @holidays[..index].any(other => other.closed and other.falls_on(first + at)))
+    }
+
+    invariant every at, store_day in found {
+      store_day.holiday == @holidays[..index].find_where(other => other.falls_on(first + at))
+    }
+
+    spec before = found
+    holiday_days = holiday.days_within(span)
+    for done, day in holiday_days {
+      invariant every at, now in found {
+        if holiday_days[..done].has(first + at) {
+          now.is_open == (before[at].is_open and not holiday.closed)
+            and now.holiday == (before[at].holiday else index)
+        } else {
+          now == before[at]
+        }
+      }
+
       edit store_day = found[day - first]
       if holiday.closed { store_day.is_open = false }
       if store_day.holiday is none { store_day.holiday = index }
