@@ -50,6 +50,17 @@ pub type Piece = spreading.Piece
 // Spreads an amount over the periods that its dates touch, by the store's trading days.
 pub fn spread(amount: Money, dates: Span, fiscal_calendar: Calendar, store: Schedule) -> Spread {
   claim result.pieces.sum(piece => piece.amount.units) == amount.units
+  claim result.has_a_piece_per_period(dates, fiscal_calendar.rules)
+  claim result.counts_trading_days(dates, store)
+  claim result.shares_fairly(amount)
+
+  // A period that counts no day pays nothing, and a charge never gives one a refund, or the
+  // reverse.
+  claim every piece in result.pieces {
+    (piece.days > 0 or piece.amount.units == 0)
+      and (amount.units < 0 or piece.amount.units >= 0)
+      and (amount.units > 0 or piece.amount.units <= 0)
+  }
 
   spreading.spread(amount, dates, fiscal_calendar, store)
 }

@@ -35,7 +35,11 @@ internal fn Span.of_days(first: Int, last: Int) -> Span? {
   )
 }
 
-pub fn Span.day_count(self) -> Size { @last.day_number() - @first.day_number() + 1 }
+pub fn Span.day_count(self) -> Size {
+  claim result == time.days_between(@first, @last) + 1
+
+  @last.day_number() - @first.day_number() + 1
+}
 
 // Returns the date that's `index` days into the span.
 pub fn Span.date_at(self, index: Size) -> Date {

@@ -27,6 +27,10 @@ pub spec fn Schedule.trades_on(self, day: Int) -> Bool {
     and not @holidays.any(holiday => holiday.closed and holiday.falls_on(day))
 }
 
+pub spec fn Schedule.trading_days_in(self, span: Span) -> Int {
+  range_list(span.first.day_number(), span.last.day_number() + 1).count(day => @trades_on(day))
+}
+
 // The index of the holiday that a day counts as.
 pub spec fn Schedule.holiday_on(self, day: Int) -> Int? {
   opaque

@@ -1,6 +1,6 @@
 // Spreads an amount over the periods that its dates cover.
 import ./calendar { Calendar }
-import ./calendar_rules { Part }
+import ./calendar_rules { Part, Rules, parts_fill }
 import ./days { Span }
 import ./schedule { Schedule, StoreDay }
 
@@ -13,31 +13,50 @@ pub type Basis = trading_days | calendar_days
 pub data Piece { part: Part, days: Size, amount: Money }
 pub data Spread { basis: Basis, pieces: List<Piece> }
 
+// Each period that the dates touch has one piece, which has all of their days in that period.
+pub spec fn Spread.has_a_piece_per_period(self, dates: Span, rules: Rules) -> Bool {
+  parts_fill(@pieces.map(piece => piece.part), dates)
+    and every piece in @pieces { rules.is_part_of(piece.part, dates) }
+}
+
+// Each piece counts its trading days, or all of its days if the store never trades in the dates.
+pub spec fn Spread.counts_trading_days(self, dates: Span, schedule: Schedule) -> Bool {
+  if schedule.trading_days_in(dates) > 0 {
+    @basis == :trading_days
+      and every piece in @pieces { piece.days == schedule.trading_days_in(piece.part.dates) }
+  } else {
+    @basis == :calendar_days
+      and every piece in @pieces { piece.days == piece.part.dates.day_count() }
+  }
+}
+
+// Each piece is less than a cent from its exact share, so one with no days gets nothing.
+pub spec fn Spread.shares_fairly(self, amount: Money) -> Bool {
+  all_days = @pieces.sum(piece => piece.days)
+  every piece in @pieces {
+    -all_days < piece.amount.units * all_days - amount.units * piece.days < all_days
+  }
+}
+
 // Returns a piece for each period that the dates touch, in order. Each is rounded toward zero, and
 // the cents left over go to the pieces that lost the most, or to the earlier of two.
 pub fn spread(amount: Money, dates: Span, calendar: Calendar, schedule: Schedule) -> Spread {
-  spec all_days = result.pieces.sum(piece => piece.days)
-
   claim result.pieces.sum(piece => piece.amount.units) == amount.units
-  claim result.pieces.map(piece => piece.part) == calendar.cut(dates)
-
-  claim (result.basis == :trading_days)
-    == result.pieces.any(piece => count_open(schedule.days(dates), dates, piece.part.dates) > 0)
-  claim every piece in result.pieces {
-    piece.days == match result.basis {
-      :trading_days => count_open(schedule.days(dates), dates, piece.part.dates)
-      :calendar_days => piece.part.dates.day_count()
-    }
-  }
-
-  // Each piece is less than a cent from its exact share, so one with no days gets nothing.
-  claim every piece in result.pieces {
-    -all_days < piece.amount.units * all_days - amount.units * piece.days < all_days
-  }
+  claim result.has_a_piece_per_period(dates, calendar.rules)
+  claim result.counts_trading_days(dates, schedule)
+  claim result.shares_fairly(amount)
 
   parts = calendar.cut(dates)
   store_days = schedule.days(dates)
   trading_days = parts.map(part => count_open(store_days, dates, part.dates))
+  prove every i, part in parts { trading_days[i] == schedule.trading_days_in(part.dates) }
+  proof parts_have_every_trading_day(schedule, parts, dates, parts.size)
+  prove trading_days.sum() == schedule.trading_days_in(dates) by {
+    prove parts[..parts.size] == parts
+    prove trading_days == parts.map(part => schedule.trading_days_in(part.dates))
+  }
+
+  prove trading_days.any(count => count > 0) == (trading_days.sum() > 0)
   basis: Basis = if trading_days.any(count => count > 0) { :trading_days } else { :calendar_days }
   weights = match basis {
     :trading_days => trading_days
@@ -47,6 +66,7 @@ pub fn spread(amount: Money, dates: Span, calendar: Calendar, schedule: Schedule
   shares = amount.split_by_weights(weights) else panic("a span has at least one day")
   pieces =
     List.filled_by(parts.size, i => Piece { part: parts[i], days: weights[i], amount: shares[i] })
+  prove pieces.map(piece => piece.part) == parts
   prove pieces.map(piece => piece.days) == weights
   prove pieces.sum(piece => piece.days) == weights.sum()
   prove every i in 0..parts.size {
@@ -63,4 +83,17 @@ fn count_open(store_days: [StoreDay], whole: Span, part: Span) -> Size {
 
   start = part.first.day_number() - whole.first.day_number()
   store_days[start..start + part.day_count()].count(day => day.is_open)
+}
+
+proof fn parts_have_every_trading_day(schedule: Schedule, parts: [Part], dates: Span, count: Int) {
+  require parts_fill(parts, dates), 1 <= count <= parts.size
+
+  claim dates.first.day_number() <= parts[count - 1].dates.last.day_number()
+  claim parts[..count].sum(part => schedule.trading_days_in(part.dates))
+    == range_list(dates.first.day_number(), parts[count - 1].dates.last.day_number() + 1)
+      .count(day => schedule.trades_on(day))
+
+  if count > 1 {
+    parts_have_every_trading_day(schedule, parts, dates, count - 1)
+  }
 }
