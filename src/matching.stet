@@ -65,6 +65,22 @@ pub fn Window.outcome(self, today: Size) -> Outcome<Size> {
     :left_out(reason) => (reason == :closed) == not @days[today].is_open
   }
 
+  // A swap is the end of the day's trail, and a trading day is only left out for the reason given.
+  claim match result {
+    :paired(:swap, partner) => @trail_end(today, @days.size) == partner
+    :paired(:holiday | :weekday, _) | :left_out(:closed) => true
+    :left_out(:closed_last_year) => if holiday is none {
+      @trail_end(today, @days.size) is some(free) and not @days[free].is_open
+    } else {
+      any earlier in 0..today { @is_last_time(earlier, today) and not @days[earlier].is_open }
+    }
+    :left_out(:no_holiday_last_year) => holiday is not none
+      and every earlier in 0..today { not @is_last_time(earlier, today) }
+    :left_out(:holiday_last_year) =>
+      holiday is none and usual < @start and @trail_end(today, @days.size) is none
+    :left_out(:extra_week) => holiday is none and usual >= @start
+  }
+
   if not @days[today].is_open { return :left_out(:closed) }
   if @days[today].holiday is not none {
     return @pair(:holiday, @last_time(today) else return :left_out(:no_holiday_last_year))
@@ -112,6 +128,9 @@ fn Window.last_time(self, today: Size) -> Size? {
 fn Window.next_time(self, earlier: Size) -> Size? {
   require earlier < @days.size, @days[earlier].holiday is not none
   claim if result is some(later) { later >= @start and @is_last_time(earlier, later) }
+  claim every later in @start..@days.size {
+    if @is_last_time(earlier, later) { result == later }
+  }
 
   for later in earlier + 1..min(earlier + year_and_a_half + 1, @days.size) {
     if @days[later].holiday == @days[earlier].holiday {
@@ -130,9 +149,13 @@ fn Window.freed_day(self, today: Size) -> Size? {
     free < @start and @days[free].holiday is none and @is_freed_for(free, today)
   }
 
+  claim result == @trail_end(today, @days.size)
+
   var day = today
   for steps in 0..@days.size {
     invariant every limit in steps..@days.size + 1 { @trail_start(day, limit) == today }
+    invariant @start <= day < @days.size
+    invariant @trail_end(day, @days.size - steps) == @trail_end(today, @days.size)
 
     usual = day - @weekday_gap
     if usual >= @start { return none }
@@ -142,6 +165,19 @@ fn Window.freed_day(self, today: Size) -> Size? {
 
   // It starts on an ordinary day, and only one day leads to each holiday.
   panic("a trail can't circle")
+}
+
+// Follows a trail forward for at most `limit` steps, to an ordinary day from last year.
+pub spec fn Window.trail_end(self, day: Int, limit: Int) -> Int? {
+  decreases limit
+  claim if result is some(free) {
+    @start - @weekday_gap <= free < @start and @days[free].holiday is none
+  }
+
+  usual = day - @weekday_gap
+  if limit <= 0 or day < @start or usual >= @start { return none }
+  if @days[usual].holiday is none { return usual }
+  @trail_end(try @next_time(usual), limit - 1)
 }
 
 // Follows a trail backward for at most `limit` steps. There's only one way back, which is why two
