@@ -6,6 +6,7 @@ pub module
 import ./src/calendar
 import ./src/calendar_rules
 import ./src/comparison
+import ./src/comparison_rules { Terms, uses_no_day_twice }
 import ./src/days
 import ./src/holidays
 import ./src/matching
@@ -78,5 +79,14 @@ pub fn compare(
   store: Schedule,
   alignment: Alignment = :restated,
 ) -> List<ComparedDay> fails Problem {
+  spec terms = Terms.of(year, fiscal_calendar.rules, store, alignment)
+
+  claim succeeds == fiscal_calendar.rules.has_dates(year, 546)
+  claim if succeeds { terms.is_whole_year(result) }
+  claim if succeeds { uses_no_day_twice(result) }
+  claim if succeeds {
+    every day in result { terms.is_fair(day) and terms.is_right(day) }
+  }
+
   comparison.compare(year, fiscal_calendar, store, alignment)
 }

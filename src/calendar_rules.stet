@@ -49,6 +49,15 @@ pub spec fn Rules.has_extra_week(self, year: Int) -> Bool {
   @last_day(year) - @last_day(year - 1) == 7 * 53
 }
 
+pub proof fn years_are_whole_weeks(rules: Rules, year: Int) {
+  require is_year(year)
+
+  claim (rules.last_day(year) - rules.last_day(year - 1)) is 364 | 371
+
+  prove rules.year_end.week_count(year) is 52 | 53
+  prove rules.year_end.week_count(year + 1) is 52 | 53
+}
+
 pub spec fn Rules.weeks_in(self, year: Int, period: Int) -> Int {
   require is_year(year), @pattern.size > 0, period >= 1
 

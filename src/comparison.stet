@@ -1,6 +1,9 @@
 // Compares the days of a fiscal year with last year's.
+part comparison_proofs
+
 import time { Date }
 import ./calendar { Calendar, Problem }
+import ./comparison_rules { Terms, uses_no_day_twice }
 import ./days { Span }
 import ./matching { Outcome, Window, year_and_a_half }
 import ./schedule { Schedule }
@@ -20,32 +23,13 @@ pub fn compare(
   schedule: Schedule,
   alignment: Alignment = :restated,
 ) -> List<ComparedDay> {
-  // No day from last year is used twice.
-  claim if succeeds {
-    every j in 0..result.size {
-      every i in 0..j {
-        if result[i].outcome is :paired(_, a) and result[j].outcome is :paired(_, b) { a != b }
-      }
-    }
-  }
+  spec terms = Terms.of(year, calendar.rules, schedule, alignment)
 
-  // A day that the store was closed isn't used, in either year.
+  claim succeeds == calendar.rules.has_dates(year, 546)
+  claim if succeeds { terms.is_whole_year(result) }
+  claim if succeeds { uses_no_day_twice(result) }
   claim if succeeds {
-    every day in result {
-      if day.outcome is :paired(_, partner) {
-        schedule.trades_on(day.date.day_number()) and schedule.trades_on(partner.day_number())
-      }
-    }
-  }
-
-  // A holiday is never matched by its weekday, and a weekday match is whole weeks back.
-  claim if succeeds {
-    every day in result {
-      if day.outcome is :paired(how, partner) {
-        (how == :holiday) == (day.holiday is not none)
-          and (how != :weekday or (day.date.day_number() - partner.day_number()) is 364 | 371)
-      }
-    }
+    every day in result { terms.is_fair(day) and terms.is_right(day) }
   }
 
   this_year = calendar.year(year).dates
@@ -58,17 +42,7 @@ pub fn compare(
 
   window = Window { days: schedule.days(dates), start: year_and_a_half, weekday_gap: 7 * week_gap }
   outcomes = window.outcomes()
-
-  // These steps keep the proof of the last claim quick.
-  prove window.weekday_gap is 364 | 371
-  prove every i, outcome in outcomes {
-    if outcome is :paired(how, partner) {
-      (how == :holiday) == (window.days[window.start + i].holiday is not none)
-        and (how != :weekday or window.start + i - partner == window.weekday_gap)
-    }
-  }
-
-  List.filled_by(outcomes.size, i => ComparedDay {
+  compared = List.filled_by(outcomes.size, i => ComparedDay {
     date: dates.date_at(window.start + i),
     holiday: window.days[window.start + i].holiday.map(index => schedule.holidays[index].name),
     outcome: match outcomes[i] {
@@ -76,4 +50,12 @@ pub fn compare(
       :left_out(reason) => :left_out(reason)
     },
   })
+
+  prove describes(window, terms)
+  prove every i, day in compared { is_dated(day, window.start + i, outcomes[i], terms) }
+  prove every i, day in compared { terms.is_fair(day) and terms.is_right(day) } by {
+    outcome_follows_the_rules(window, terms, window.start + i, outcomes[i], day)
+  }
+
+  compared
 }

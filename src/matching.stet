@@ -125,7 +125,7 @@ fn Window.last_time(self, today: Size) -> Size? {
 }
 
 // Returns this year's day for a holiday that was on `earlier`.
-fn Window.next_time(self, earlier: Size) -> Size? {
+internal fn Window.next_time(self, earlier: Size) -> Size? {
   require earlier < @days.size, @days[earlier].holiday is not none
   claim if result is some(later) { later >= @start and @is_last_time(earlier, later) }
   claim every later in @start..@days.size {

@@ -37,6 +37,7 @@ pub spec fn Schedule.holiday_on(self, day: Int) -> Int? {
 
   claim if result is some(index) { 0 <= index < @holidays.size }
 
+  if not days.is_date(day) { return none }
   @holidays.find_where(holiday => holiday.falls_on(day))
 }
 

@@ -1,0 +1,102 @@
+// Carries what's proved of a window's indexes over to the dates that a user gets.
+part of comparison
+
+// The day at a window's index 0.
+spec fn origin(terms: Terms) -> Int { terms.first - 546 }
+
+spec fn describes(window: Window, terms: Terms) -> Bool {
+  window.start == 546
+    and days.is_date(origin(terms))
+    and days.is_date(terms.last)
+    and window.days.size == terms.last - origin(terms) + 1
+    and window.weekday_gap == terms.gap
+    and terms.gap is 364 | 371
+    and terms.gap <= terms.first - terms.last_years_first
+    and every at, day in window.days {
+      day.is_open == terms.schedule.trades_on(origin(terms) + at)
+        and day.holiday == terms.schedule.holiday_on(origin(terms) + at)
+    }
+}
+
+// Whether `day` is the outcome of the index `today`, with dates in place of indexes.
+spec fn is_dated(day: ComparedDay, today: Int, outcome: Outcome<Size>, terms: Terms) -> Bool {
+  day.date.day_number() == origin(terms) + today
+    and day.holiday == terms.schedule.holiday_on(origin(terms) + today)
+      .map(index => terms.schedule.holidays[index].name)
+    and match outcome {
+      :paired(how, partner) => day.outcome is :paired(used, date)
+        and used == how
+        and date.day_number() == origin(terms) + partner
+      :left_out(reason) => day.outcome == :left_out(reason)
+    }
+}
+
+proof fn last_times_agree(window: Window, terms: Terms, earlier: Int, later: Int) {
+  require describes(window, terms), window.start <= later < window.days.size
+
+  claim window.is_last_time(earlier, later)
+    == terms.is_last_time(origin(terms) + earlier, origin(terms) + later)
+
+  prove every day in origin(terms)..=terms.last {
+    terms.schedule.holiday_on(day) == window.days[day - origin(terms)].holiday
+  }
+}
+
+proof fn trails_agree(window: Window, terms: Terms, day: Int, limit: Int) {
+  require describes(window, terms), window.start <= day < window.days.size
+  decreases limit
+
+  claim terms.free_day(origin(terms) + day, limit)
+    == window.trail_end(day, limit).map(free => origin(terms) + free)
+
+  usual = day - window.weekday_gap
+  if limit > 0 and usual < window.start and window.days[usual].holiday is not none {
+    if terms.taker_of(origin(terms) + usual) is some(taker) {
+      last_times_agree(window, terms, usual, taker - origin(terms))
+    }
+
+    if window.next_time(usual) is some(next) {
+      last_times_agree(window, terms, usual, next)
+      prove terms.taker_of(origin(terms) + usual) == origin(terms) + next
+      trails_agree(window, terms, next, limit - 1)
+    }
+  }
+}
+
+proof fn outcome_follows_the_rules(
+  window: Window,
+  terms: Terms,
+  today: Size,
+  outcome: Outcome<Size>,
+  day: ComparedDay,
+) {
+  require describes(window, terms), window.start <= today < window.days.size
+  require window.outcome(today) returns _, window.outcome(today) == outcome
+  require is_dated(day, today, outcome, terms)
+
+  claim terms.is_fair(day)
+  claim terms.is_right(day)
+
+  trails_agree(window, terms, today, window.days.size)
+  prove every earlier in 0..today {
+    window.is_last_time(earlier, today)
+      == terms.is_last_time(origin(terms) + earlier, origin(terms) + today)
+  } by {
+    last_times_agree(window, terms, earlier, today)
+  }
+
+  prove every earlier in origin(terms) + today - 546..origin(terms) + today {
+    terms.is_last_time(earlier, origin(terms) + today)
+      == window.is_last_time(earlier - origin(terms), today)
+  } by {
+    last_times_agree(window, terms, earlier - origin(terms), today)
+  }
+
+  if window.days[today].is_open {
+    if window.days[today].holiday is none {
+      prove terms.suits_ordinary_day(origin(terms) + today, day.outcome)
+    } else {
+      prove terms.suits_holiday(origin(terms) + today, day.outcome)
+    }
+  }
+}

@@ -1,0 +1,149 @@
+// What a comparison has to give, in terms of dates, the calendar's rules and the store's schedule.
+// The claims of `compare` are stated in these words, so they mustn't share its code or constants.
+import time { Date }
+import ./calendar_rules { Rules, is_year }
+import ./comparison { Alignment, ComparedDay }
+import ./matching { Match, Outcome }
+import ./schedule { Schedule }
+
+pub spec data Terms {
+  schedule: Schedule,
+  last_years_first: Int,
+  first: Int,  // this fiscal year's first and last days
+  last: Int,
+  gap: Int,  // how far back a day's usual partner is
+}
+
+pub spec fn Terms.of(year: Int, rules: Rules, schedule: Schedule, alignment: Alignment) -> Terms {
+  require is_year(year), is_year(year - 1)
+  claim (result.first - result.last_years_first) is 364 | 371 by {
+    calendar_rules.years_are_whole_weeks(rules, year - 1)
+  }
+
+  Terms {
+    schedule,
+    last_years_first: rules.first_day(year - 1),
+    first: rules.first_day(year),
+    last: rules.last_day(year),
+    gap: match alignment {
+      :restated => 364
+      :same_week => rules.first_day(year) - rules.first_day(year - 1)
+    },
+  }
+}
+
+// The days are all of the fiscal year's, in order.
+pub spec fn Terms.is_whole_year(self, days: [ComparedDay]) -> Bool {
+  days.size == @last - @first + 1 and every i, day in days { day.date.day_number() == @first + i }
+}
+
+pub spec fn uses_no_day_twice(days: [ComparedDay]) -> Bool {
+  every j in 0..days.size {
+    every i in 0..j {
+      if days[i].outcome is :paired(_, a) and days[j].outcome is :paired(_, b) { a != b }
+    }
+  }
+}
+
+// No pair may mislead, however it was chosen. The store traded on both days, and they're the same
+// holiday, or else both ordinary and a fiscal year apart.
+pub spec fn Terms.is_fair(self, day: ComparedDay) -> Bool {
+  opaque
+
+  :paired(how, partner) = day.outcome else return true
+  (today, earlier) = (day.date.day_number(), partner.day_number())
+  @schedule.trades_on(today)
+    and @schedule.trades_on(earlier)
+    and @schedule.holiday_on(earlier) == @schedule.holiday_on(today)
+    and (how == :holiday) == (day.holiday is not none)
+    and (if how == :holiday { earlier < today } else { @last_years_first <= earlier < @first })
+    and (how != :weekday or (today - earlier) is 364 | 371)
+}
+
+// The day has its holiday's name, and the one outcome that the rules give it.
+pub spec fn Terms.is_right(self, day: ComparedDay) -> Bool {
+  opaque
+
+  today = day.date.day_number()
+  holiday = @schedule.holiday_on(today)
+  day.holiday == holiday.map(index => @schedule.holidays[index].name)
+    and if not @schedule.trades_on(today) {
+      day.outcome is :left_out(:closed)
+    } else if holiday is not none {
+      @suits_holiday(today, day.outcome)
+    } else {
+      @suits_ordinary_day(today, day.outcome)
+    }
+}
+
+// A holiday meets the last time that it took place, and never falls back on its weekday.
+internal spec fn Terms.suits_holiday(self, today: Int, outcome: Outcome<Date>) -> Bool {
+  if outcome is :left_out(:no_holiday_last_year) {
+    every earlier in today - 546..today { not @is_last_time(earlier, today) }
+  } else {
+    any earlier: Int {
+      @is_last_time(earlier, today) and @offers(outcome, :holiday, earlier)
+    }
+  }
+}
+
+// An ordinary day meets its usual partner, unless that was a holiday.
+internal spec fn Terms.suits_ordinary_day(self, today: Int, outcome: Outcome<Date>) -> Bool {
+  usual = today - @gap
+  if usual >= @first { return outcome is :left_out(:extra_week) }
+  if @schedule.holiday_on(usual) is none { return @offers(outcome, :weekday, usual) }
+  free = @free_day(today, @step_limit()) else return outcome is :left_out(:holiday_last_year)
+  @offers(outcome, :swap, free)
+}
+
+// The outcome pairs a day with `partner`, unless the store was closed then.
+spec fn Terms.offers(self, outcome: Outcome<Date>, how: Match, partner: Int) -> Bool {
+  if @schedule.trades_on(partner) {
+    outcome is :paired(used, date) and used == how and date.day_number() == partner
+  } else {
+    outcome is :left_out(:closed_last_year)
+  }
+}
+
+// Whether `earlier` is the last day that counted as `later`'s holiday, within a year and a half.
+internal spec fn Terms.is_last_time(self, earlier: Int, later: Int) -> Bool {
+  opaque
+
+  holiday = @schedule.holiday_on(later)
+  holiday is not none
+    and 0 < later - earlier <= 546
+    and @schedule.holiday_on(earlier) == holiday
+    and every between in earlier + 1..later { @schedule.holiday_on(between) != holiday }
+}
+
+// A day's usual partner, if that's ordinary. If it's a holiday, then the day of this year that
+// takes it has no need of its own usual partner, so the search goes on from there.
+internal spec fn Terms.free_day(self, day: Int, limit: Int) -> Int? {
+  decreases limit
+
+  usual = day - @gap
+  if limit <= 0 or usual >= @first { return none }
+  if @schedule.holiday_on(usual) is none { return usual }
+  @free_day(try @taker_of(usual), limit - 1)
+}
+
+// The day of this year whose holiday was last on `earlier`.
+internal spec fn Terms.taker_of(self, earlier: Int) -> Int? {
+  opaque
+
+  claim if result is some(later) { @first <= later <= @last and @is_last_time(earlier, later) }
+  claim if result is none {
+    every later in @first..@last + 1 { not @is_last_time(earlier, later) }
+  }
+
+  for later in @first..@last + 1 {
+    invariant every other in @first..later { not @is_last_time(earlier, other) }
+
+    if @is_last_time(earlier, later) { return later }
+  }
+
+  none
+}
+
+// More steps than a search can take, since it never comes to a day twice.
+spec fn Terms.step_limit(self) -> Int { 546 + @last - @first + 1 }
