@@ -50,6 +50,8 @@ pub type Piece = spreading.Piece
 
 // Spreads an amount over the periods that its dates touch, by the store's trading days.
 pub fn spread(amount: Money, dates: Span, fiscal_calendar: Calendar, store: Schedule) -> Spread {
+  claim never panics
+  claim terminates
   claim result.pieces.sum(piece => piece.amount.units) == amount.units
   claim result.has_a_piece_per_period(dates, fiscal_calendar.rules)
   claim result.counts_trading_days(dates, store)
@@ -81,6 +83,8 @@ pub fn compare(
 ) -> List<ComparedDay> fails Problem {
   spec terms = Terms.of(year, fiscal_calendar.rules, store, alignment)
 
+  claim never panics
+  claim terminates
   claim succeeds == fiscal_calendar.rules.has_dates(year, 546)
   claim if succeeds { terms.is_whole_year(result) }
   claim if succeeds { uses_no_day_twice(result) }

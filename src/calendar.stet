@@ -30,6 +30,8 @@ spec fn repeats(weeks: [Weeks], pattern: [Weeks]) -> Bool {
 }
 
 pub fn Calendar.new(rules: Rules) -> Calendar fails Problem {
+  claim never panics
+  claim terminates
   claim if not rules.pattern_fits() {
     fails :bad_pattern
   } else if not (1 <= rules.long_period() <= rules.period_count()) {
@@ -105,6 +107,8 @@ pub spec fn Position.is_of(self, day: Int, rules: Rules) -> Bool {
 }
 
 pub fn Calendar.locate(self, date: Date) -> Position {
+  claim never panics
+  claim terminates
   claim result.is_of(date.day_number(), @rules)
 
   @locate_day(date.day_number())
@@ -187,6 +191,8 @@ pub data FiscalYear { name: Int, dates: Span, week_count: Int, periods: List<Per
 pub data Period { number: Int, dates: Span, week_count: Int }
 
 pub fn Calendar.year(self, name: Int) -> FiscalYear fails Problem {
+  claim never panics
+  claim terminates
   claim succeeds == @rules.has_dates(name, 0)
 
   // These are the same bounds that `locate` goes by.
@@ -217,6 +223,9 @@ pub fn Calendar.year(self, name: Int) -> FiscalYear fails Problem {
   for period in 0..@period_weeks.size {
     first = @period_start(year, period)
     next = @period_start(year, period + 1)
+    proof periods_fill_the_year(self, year, period, period + 1)
+    prove @weeks_before(year, period + 1) <= @rules.year_end.week_count(year)
+    prove dates.first.day_number() <= first < next <= dates.last.day_number() + 1
     periods.push(Period {
       number: period + 1,
       dates: Span.of_days(first, next - 1) else panic("a period is inside its year"),

@@ -25,6 +25,8 @@ pub fn compare(
 ) -> List<ComparedDay> {
   spec terms = Terms.of(year, calendar.rules, schedule, alignment)
 
+  claim never panics
+  claim terminates
   claim succeeds == calendar.rules.has_dates(year, 546)
   claim if succeeds { terms.is_whole_year(result) }
   claim if succeeds { uses_no_day_twice(result) }
@@ -41,7 +43,12 @@ pub fn compare(
   }
 
   window = Window { days: schedule.days(dates), start: year_and_a_half, weekday_gap: 7 * week_gap }
+  prove describes(window, terms)
   outcomes = window.outcomes()
+  prove every outcome in outcomes {
+    if outcome is :paired(_, partner) { partner < window.days.size }
+  }
+
   compared = List.filled_by(outcomes.size, i => ComparedDay {
     date: dates.date_at(window.start + i),
     holiday: window.days[window.start + i].holiday.map(index => schedule.holidays[index].name),
@@ -51,7 +58,6 @@ pub fn compare(
     },
   })
 
-  prove describes(window, terms)
   prove every i, day in compared { is_dated(day, window.start + i, outcomes[i], terms) }
   prove every i, day in compared { terms.is_fair(day) and terms.is_right(day) } by {
     outcome_follows_the_rules(window, terms, window.start + i, outcomes[i], day)

@@ -152,19 +152,46 @@ fn Window.freed_day(self, today: Size) -> Size? {
   claim result == @trail_end(today, @days.size)
 
   var day = today
+  spec var trail: List<Int> = [today]
   for steps in 0..@days.size {
     invariant every limit in steps..@days.size + 1 { @trail_start(day, limit) == today }
     invariant @start <= day < @days.size
+    invariant trail.size == steps + 1 and trail[steps] == day and @is_trail(trail)
     invariant @trail_end(day, @days.size - steps) == @trail_end(today, @days.size)
 
     usual = day - @weekday_gap
     if usual >= @start { return none }
     if @days[usual].holiday is none { return usual }
     day = try @next_time(usual)
+    proof trail_goes_on(self, trail, day)
+    spec trail = trail + [day]
   }
 
   // It starts on an ordinary day, and only one day leads to each holiday.
+  proof pigeonhole_in_range(trail, visited => visited, 0, @days.size)
   panic("a trail can't circle")
+}
+
+// Whether these are the days of a trail so far, with none there twice.
+spec fn Window.is_trail(self, trail: [Int]) -> Bool {
+  trail.size > 0
+    and (every day in trail { 0 <= day < @days.size })
+    and @days[trail[0]].holiday is none
+    and (every i in 1..trail.size { @is_last_time(trail[i - 1] - @weekday_gap, trail[i]) })
+    and trail.all_distinct(day => day)
+}
+
+proof fn trail_goes_on(window: Window, trail: [Int], next: Int) {
+  require window.is_trail(trail)
+  require window.is_last_time(trail[trail.size - 1] - window.weekday_gap, next)
+
+  claim window.is_trail(trail + [next])
+
+  prove every i in 1..trail.size {
+    if trail[i] == next { trail[i - 1] == trail[trail.size - 1] }
+  }
+
+  prove every i in 0..trail.size { trail[i] != next }
 }
 
 // Follows a trail forward for at most `limit` steps, to an ordinary day from last year.
