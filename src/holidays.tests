@@ -1,4 +1,4 @@
-import ./samples { date, span }
+import ./samples { butchers_easter, date, falls_on, meeus_orthodox_easter, span }
 
 fn dates_in(on: Rule, offset: Offset, year: time.Year) -> Text {
   whole_year = Span {
@@ -44,27 +44,10 @@ test dates_in {
   eid(), 0, 2034                       => ""
 }
 
-// Butcher's formula, which works in months and days.
-fn butchers_easter(year: time.Year) -> Date? {
-  (a, b, c) = (year % 19, year / 100, year % 100)
-  h = (19 * a + b - b / 4 - (b - (b + 8) / 25 + 1) / 3 + 15) % 30
-  l = (32 + 2 * (b % 4) + 2 * (c / 4) - h - c % 4) % 7
-  n = h + l - 7 * ((a + 11 * h + 22 * l) / 451) + 114
-  Date.of(year, n / 31, n % 31 + 1)
-}
-
 test "Easter agrees with another formula in every year" {
   for year in 0..=9999 {
     expect Date.from_day_number(easter(year)) == butchers_easter(year)
   }
-}
-
-// Meeus's formula gives a date in the Julian calendar, whose March 1 of the year 0 was
-// day -719,470.
-fn meeus_orthodox_easter(year: time.Year) -> Date {
-  d = (19 * (year % 19) + 15) % 30
-  e = (2 * (year % 4) + 4 * (year % 7) - d + 34) % 7
-  Date.from_day_number(-719_470 + 365 * year + year / 4 + 21 + d + e)
 }
 
 test "Orthodox Easter agrees with another formula in every year" {
@@ -80,6 +63,15 @@ test "an nth weekday agrees with a search of the month" (rule: NthWeekday, year:
     .filter(date => date.weekday() == Int(rule.weekday) + 1)
   index = if rule.nth == :last { found.size - 1 } else { Int(rule.nth) }
   expect rule.day_in(year) == found[index].day_number()
+}
+
+type InnerDay = Int where -719_000 <= it <= 2_930_000
+
+test "any holiday agrees with asking about each date" (on: Rule, offset: Offset, first: InnerDay) {
+  holiday = Holiday { name: "it", on, offset }
+  dates = Span.of_days(first, first + 400) else panic("it's in range")
+  expect holiday.days_within(dates).map(day => Date.from_day_number(day))
+    == dates.first.through(dates.last).filter(day => falls_on(holiday, day))
 }
 
 test "a span's first and last days count" {
