@@ -5,6 +5,7 @@ import time { Date }
 import ./calendar { Calendar, Problem }
 import ./comparison_rules { Terms, uses_no_day_twice }
 import ./days { Span }
+import ./holidays { Holiday }
 import ./matching { Outcome, Window, year_and_a_half }
 import ./schedule { Schedule }
 
@@ -42,7 +43,13 @@ pub fn compare(
     :same_week => calendar.year(year - 1).week_count
   }
 
-  window = Window { days: schedule.days(dates), start: year_and_a_half, weekday_gap: 7 * week_gap }
+  window = Window {
+    days: schedule.days(dates),
+    start: year_and_a_half,
+    weekday_gap: 7 * week_gap,
+    holiday_days: schedule.holidays.map(holiday => indexes_of(holiday, dates)),
+  }
+
   prove describes(window, terms)
   outcomes = window.outcomes()
   prove every outcome in outcomes {
@@ -64,4 +71,13 @@ pub fn compare(
   }
 
   compared
+}
+
+// Returns how many days into the span the holiday is, each time that it takes place.
+fn indexes_of(holiday: Holiday, span: Span) -> List<Int> {
+  claim every at in 0..span.day_count() {
+    result.has(at) == holiday.falls_on(span.first.day_number() + at)
+  }
+
+  holiday.days_within(span).map(day => day - span.first.day_number())
 }

@@ -1,5 +1,5 @@
 import ./calendar_rules { Rules }
-import ./holidays { Holiday }
+import ./holidays { Holiday, Listed }
 import ./samples {
   AnyCalendar, AnySchedule, closed, date, falls_on, fixed_holiday, nrf, span, trades_on,
 }
@@ -69,6 +69,16 @@ test "two holidays that shared a day last year don't both get it" {
 
   expect outcome_on("2019-04-21", schedule) == "holiday 2018-04-01"
   expect outcome_on("2019-04-01", schedule) == "no_holiday_last_year"
+}
+
+test "a holiday that was hidden last time doesn't get the time before that" {
+  // The second fair is on Orthodox Easter, and the first is within 546 days of the third.
+  dates: List<Date> = [date("2023-10-05"), date("2024-05-05"), date("2024-11-07")]
+  easter = Holiday { name: "Easter", on: :orthodox_easter }
+  fair = Holiday { name: "Fair", on: :listed(Listed { dates }) }
+  expect outcome_on("2024-11-07", Schedule { holidays: [easter, fair] }) == "no_holiday_last_year"
+  expect outcome_on("2024-10-03", Schedule { holidays: [easter, fair] }) == "holiday_last_year"
+  expect outcome_on("2024-11-07", Schedule { holidays: [fair, easter] }) == "holiday 2024-05-05"
 }
 
 test "a year whose past is before the year 0 is refused" {

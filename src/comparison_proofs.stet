@@ -12,6 +12,12 @@ spec fn describes(window: Window, terms: Terms) -> Bool {
     and window.weekday_gap == terms.gap
     and terms.gap is 364 | 371
     and terms.gap <= terms.first - terms.last_years_first
+    and window.holiday_days.size == terms.schedule.holidays.size
+    and (every index, holiday in terms.schedule.holidays {
+      every at in 0..window.days.size {
+        window.holiday_days[index].has(at) == holiday.falls_on(origin(terms) + at)
+      }
+    })
     and every at, day in window.days {
       day.is_open == terms.schedule.trades_on(origin(terms) + at)
         and day.holiday == terms.schedule.holiday_on(origin(terms) + at)
@@ -39,6 +45,29 @@ proof fn last_times_agree(window: Window, terms: Terms, earlier: Int, later: Int
 
   prove every day in origin(terms)..=terms.last {
     terms.schedule.holiday_on(day) == window.days[day - origin(terms)].holiday
+  }
+
+  if window.days[later].holiday is some(index) {
+    prove every day in origin(terms)..=terms.last {
+      terms.schedule.holidays[index].falls_on(day)
+        == window.holiday_days[index].has(day - origin(terms))
+    }
+
+    prove every at, day in window.days {
+      if day.holiday == index { terms.schedule.holidays[index].falls_on(origin(terms) + at) }
+    }
+
+    if terms.is_last_time(origin(terms) + earlier, origin(terms) + later) {
+      prove 0 <= earlier < later
+      prove every between in earlier + 1..later {
+        not terms.schedule.holidays[index].falls_on(origin(terms) + between)
+      }
+
+      prove every between in earlier + 1..later { not window.holiday_days[index].has(between) }
+      prove every day in window.holiday_days[index] {
+        window.holiday_days[index].has(day) and not (earlier < day < later)
+      }
+    }
   }
 }
 

@@ -105,15 +105,15 @@ spec fn Terms.offers(self, outcome: Outcome<Date>, how: Match, partner: Int) -> 
   }
 }
 
-// Whether `earlier` is the last day that counted as `later`'s holiday, within a year and a half.
+// Whether `earlier` is the last time that `later`'s holiday took place, within a year and a half,
+// and wasn't hidden by another holiday.
 internal spec fn Terms.is_last_time(self, earlier: Int, later: Int) -> Bool {
   opaque
 
-  holiday = @schedule.holiday_on(later)
-  holiday is not none
-    and 0 < later - earlier <= 546
-    and @schedule.holiday_on(earlier) == holiday
-    and every between in earlier + 1..later { @schedule.holiday_on(between) != holiday }
+  index = @schedule.holiday_on(later) else return false
+  0 < later - earlier <= 546
+    and @schedule.holiday_on(earlier) == index
+    and every between in earlier + 1..later { not @schedule.holidays[index].falls_on(between) }
 }
 
 // A day's usual partner, if that's ordinary. If it's a holiday, then the day of this year that

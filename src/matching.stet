@@ -9,7 +9,13 @@ pub data Window {
   days: List<StoreDay>,
   start: Size,        // this year's first day
   weekday_gap: Size,  // how far back the same weekday of the matching week is
-} where weekday_gap <= start <= days.size
+  // For each holiday, every day that it took place, even if that day counts as another.
+  holiday_days: List<List<Int>>,
+}
+  where weekday_gap <= start <= days.size,
+    every day in days {
+      if day.holiday is some(index) { index < holiday_days.size }
+    }
 
 pub type Match =
   | holiday  // the same holiday
@@ -108,6 +114,14 @@ pub spec fn Window.is_last_time(self, earlier: Int, later: Int) -> Bool {
     and @days[later].holiday is not none
     and @days[earlier].holiday == @days[later].holiday
     and every between in earlier + 1..later { @days[between].holiday != @days[later].holiday }
+    and not @took_place_between(earlier, later)
+}
+
+// Whether the holiday that's on `later` also took place after `earlier`, perhaps hidden by another.
+fn Window.took_place_between(self, earlier: Size, later: Size) -> Bool {
+  require later < @days.size
+
+  @days[later].holiday is some(index) and @holiday_days[index].any(day => earlier < day < later)
 }
 
 fn Window.last_time(self, today: Size) -> Size? {
@@ -118,7 +132,9 @@ fn Window.last_time(self, today: Size) -> Size? {
   }
 
   for earlier in reverse max(today - year_and_a_half, 0)..today {
-    if @days[earlier].holiday == @days[today].holiday { return earlier }
+    if @days[earlier].holiday == @days[today].holiday {
+      return if @took_place_between(earlier, today) { none } else { earlier }
+    }
   }
 
   none
@@ -134,7 +150,7 @@ internal fn Window.next_time(self, earlier: Size) -> Size? {
 
   for later in earlier + 1..min(earlier + year_and_a_half + 1, @days.size) {
     if @days[later].holiday == @days[earlier].holiday {
-      return if later >= @start { later } else { none }
+      return if later >= @start and not @took_place_between(earlier, later) { later } else { none }
     }
   }
 

@@ -3,10 +3,15 @@
 fn window(last_year: Str, this_year: Str) -> Window {
   days = "{last_year}{this_year}".bytes.map(mark => StoreDay {
     is_open: mark is '.' | 'a'..='z',
-    holiday: if mark.is_letter() { Size(mark.lower_ascii()) } else { none },
+    holiday: if mark.is_letter() { Size(mark.lower_ascii() - 'a') } else { none },
   })
 
-  Window { days, start: last_year.size, weekday_gap: last_year.size }
+  var holiday_days = List.filled(26, List<Int>())
+  for at, day in days {
+    if day.holiday is some(index) { holiday_days[index].push(at) }
+  }
+
+  Window { days, start: last_year.size, weekday_gap: last_year.size, holiday_days }
 }
 
 // Shows each partner's index, or why there's none.
