@@ -115,6 +115,54 @@ test "compare can match weeks by their numbers" with scenarios {
   })
 }
 
+// This makes each choice that the example setup doesn't.
+const market_setup: Str = embed "../examples/market.json"
+
+test "the setup's year end, naming and pattern reach the calendar" with scenarios {
+  with_tool(() => {
+    write_file("market.json", market_setup)
+    lines = run_command("calendar market.json 2024").stdout.lines().map(line => Text(line))
+    expect lines.size == 1 + 13
+    expect lines[1] == "2024,1,2023-09-25,2023-10-29,5"
+    expect lines[13] == "2024,13,2024-09-02,2024-09-29,4"
+  })
+}
+
+test "amounts are read by their column names, and skip closed weekdays" with scenarios {
+  with_tool(() => {
+    write_file("market.json", market_setup)
+    write_file("rows.csv", "note,amount,last,first,id\nx, 7.00 ,2024-10-31, 2024-10-21 , rent \n")
+    expect run_command("spread market.json rows.csv") == printed([
+      "id,year,period,first,last,days,basis,amount",
+      "rent,2025,1,2024-10-21,2024-10-27,5,trading_days,5.00",
+      "rent,2025,2,2024-10-28,2024-10-31,2,trading_days,2.00",
+    ])
+  })
+}
+
+fn unusual_rows(command: Str) -> List<Text> {
+  output = run_command(command).stdout
+  output.lines()[1..].filter(line => not line.ends_with(",weekday,")).map(line => Text(line))
+}
+
+test "compare prints every reason, and a holiday's name can't run as a formula" with scenarios {
+  with_tool(() => {
+    write_file("market.json", market_setup.replace("Pascha", "=Pascha, late"))
+    expect unusual_rows("compare market.json 2024") == [
+      "2024-01-10,4,16,,,none,closed_last_year",
+      "2024-02-29,6,23,Leap Day,,none,no_holiday_last_year",
+      "2024-04-14,7,29,,2023-05-07,swap,",
+      `2024-05-05,8,32,"'=Pascha, late",2023-04-16,holiday,`,
+      "2024-06-08,9,37,,,none,holiday_last_year",
+      "2024-09-25,13,53,,,none,extra_week",
+      "2024-09-26,13,53,,,none,extra_week",
+      "2024-09-27,13,53,,,none,extra_week",
+      "2024-09-28,13,53,,,none,extra_week",
+      "2024-09-29,13,53,,,none,extra_week",
+    ]
+  })
+}
+
 // Runs a command on the example setup with one change.
 fn run_with_setup(part: Str, replacement: Str) -> CommandResult {
   write_file("bad.json", example_setup.replace(part, replacement))

@@ -16,6 +16,27 @@ test "an odd cent goes to the earlier of two equal periods" {
   expect amounts(0.01, span("2024-02-03", "2024-02-04")) == [0.01, 0]
 }
 
+test "odd cents go to the pieces that lost the most, and a refund mirrors its charge" (
+  any_calendar: AnyCalendar,
+  any_schedule: AnySchedule,
+  near: NearSpan,
+  charge: u32,
+) {
+  (calendar, schedule, dates) = (any_calendar.build(), any_schedule.build(), near.build())
+  cents = Int(charge)
+  pieces = spread(Money.units(cents), dates, calendar, schedule).pieces
+  all_days = pieces.sum(piece => piece.days)
+
+  var expected: List<Int> = pieces.map(piece => cents * piece.days / all_days)
+  by_loss =
+    List.filled_by(pieces.size, i => i).sorted_by(i => (-(cents * pieces[i].days % all_days), i))
+  for i in by_loss[..cents - expected.sum()] { expected[i] += 1 }
+
+  expect pieces.map(piece => piece.amount.units) == expected
+  refund = spread(Money.units(-cents), dates, calendar, schedule)
+  expect refund.pieces.map(piece => -piece.amount.units) == expected
+}
+
 test "a period in which the store is closed gets nothing" {
   refit = Schedule { closures: [span("2024-03-03", "2024-04-06")] }
   expect amounts(100.01, first_quarter(), refit) == [50.01, 0, 50]

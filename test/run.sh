@@ -23,3 +23,11 @@ code=0
 "$PROGRAM" calendar missing.json 2023 2> out || code=$?
 [ "$code" = 2 ]
 expect_line 'fiscal: "missing.json": no such file or folder'
+
+# Output that can't be written mustn't pass for a whole table.
+if [ -w /dev/full ]; then
+  code=0
+  "$PROGRAM" calendar "$examples/nrf.json" 2023 > /dev/full 2> out || code=$?
+  [ "$code" = 3 ]
+  expect_line 'fiscal: the output is incomplete: "standard output": the disk is full'
+fi
