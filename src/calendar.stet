@@ -162,6 +162,8 @@ proof fn no_day_is_in_two_periods(calendar: Calendar, day: Int, a: (Int, Int), b
 
   if rules.has_period(a.0, a.1) and rules.has_period(b.0, b.1) {
     periods_are_in_order(calendar, a.0, a.1, b.0, b.1)
+
+    // Either of them may be the earlier.
     periods_are_in_order(calendar, b.0, b.1, a.0, a.1)
   }
 }

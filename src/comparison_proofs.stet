@@ -43,30 +43,10 @@ proof fn last_times_agree(window: Window, terms: Terms, earlier: Int, later: Int
   claim window.is_last_time(earlier, later)
     == terms.is_last_time(origin(terms) + earlier, origin(terms) + later)
 
-  prove every day in origin(terms)..=terms.last {
-    terms.schedule.holiday_on(day) == window.days[day - origin(terms)].holiday
-  }
-
-  if window.days[later].holiday is some(index) {
-    prove every day in origin(terms)..=terms.last {
-      terms.schedule.holidays[index].falls_on(day)
-        == window.holiday_days[index].has(day - origin(terms))
-    }
-
-    prove every at, day in window.days {
-      if day.holiday == index { terms.schedule.holidays[index].falls_on(origin(terms) + at) }
-    }
-
-    if terms.is_last_time(origin(terms) + earlier, origin(terms) + later) {
-      prove 0 <= earlier < later
-      prove every between in earlier + 1..later {
-        not terms.schedule.holidays[index].falls_on(origin(terms) + between)
-      }
-
-      prove every between in earlier + 1..later { not window.holiday_days[index].has(between) }
-      prove every day in window.holiday_days[index] {
-        window.holiday_days[index].has(day) and not (earlier < day < later)
-      }
+  if window.days[later].holiday is some(index)
+      and terms.is_last_time(origin(terms) + earlier, origin(terms) + later) {
+    prove every day in window.holiday_days[index] {
+      window.holiday_days[index].has(day) and not (earlier < day < later)
     }
   }
 }
@@ -84,11 +64,7 @@ proof fn trails_agree(window: Window, terms: Terms, day: Int, limit: Int) {
       last_times_agree(window, terms, usual, taker - origin(terms))
     }
 
-    if window.next_time(usual) is some(next) {
-      last_times_agree(window, terms, usual, next)
-      prove terms.taker_of(origin(terms) + usual) == origin(terms) + next
-      trails_agree(window, terms, next, limit - 1)
-    }
+    if window.next_time(usual) is some(next) { trails_agree(window, terms, next, limit - 1) }
   }
 }
 
@@ -112,20 +88,5 @@ proof fn outcome_follows_the_rules(
       == terms.is_last_time(origin(terms) + earlier, origin(terms) + today)
   } by {
     last_times_agree(window, terms, earlier, today)
-  }
-
-  prove every earlier in origin(terms) + today - 546..origin(terms) + today {
-    terms.is_last_time(earlier, origin(terms) + today)
-      == window.is_last_time(earlier - origin(terms), today)
-  } by {
-    last_times_agree(window, terms, earlier - origin(terms), today)
-  }
-
-  if window.days[today].is_open {
-    if window.days[today].holiday is none {
-      prove terms.suits_ordinary_day(origin(terms) + today, day.outcome)
-    } else {
-      prove terms.suits_holiday(origin(terms) + today, day.outcome)
-    }
   }
 }

@@ -179,7 +179,6 @@ fn Window.freed_day(self, today: Size) -> Size? {
     if usual >= @start { return none }
     if @days[usual].holiday is none { return usual }
     day = try @next_time(usual)
-    proof trail_goes_on(self, trail, day)
     spec trail = trail + [day]
   }
 
@@ -195,19 +194,6 @@ spec fn Window.is_trail(self, trail: [Int]) -> Bool {
     and @days[trail[0]].holiday is none
     and (every i in 1..trail.size { @is_last_time(trail[i - 1] - @weekday_gap, trail[i]) })
     and trail.all_distinct(day => day)
-}
-
-proof fn trail_goes_on(window: Window, trail: [Int], next: Int) {
-  require window.is_trail(trail)
-  require window.is_last_time(trail[trail.size - 1] - window.weekday_gap, next)
-
-  claim window.is_trail(trail + [next])
-
-  prove every i in 1..trail.size {
-    if trail[i] == next { trail[i - 1] == trail[trail.size - 1] }
-  }
-
-  prove every i in 0..trail.size { trail[i] != next }
 }
 
 // Follows a trail forward for at most `limit` steps, to an ordinary day from last year.

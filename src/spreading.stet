@@ -52,7 +52,6 @@ pub fn spread(amount: Money, dates: Span, calendar: Calendar, schedule: Schedule
   prove every i, part in parts { trading_days[i] == schedule.trading_days_in(part.dates) }
   proof parts_have_every_trading_day(schedule, parts, dates, parts.size)
   prove trading_days.sum() == schedule.trading_days_in(dates) by {
-    prove parts[..parts.size] == parts
     prove trading_days == parts.map(part => schedule.trading_days_in(part.dates))
   }
 
