@@ -9,6 +9,7 @@ The spec is silent on these. Each has the answer that the program gives today.
 - **What about a day whose usual partner was a holiday?** It takes the day that the holiday left free, even if that's another weekday, and the pair is marked as a swap.
 - **May a holiday fall back on its weekday?** No. If last year's holiday was closed or didn't take place, it gets no partner.
 - **Is "last year" always the last fiscal year?** For ordinary days it is. A holiday close to the year end meets the same holiday a year earlier, whichever fiscal year that fell in.
+- **May a listed holiday meet one that's much less than a year earlier?** Yes. It meets the last time that it took place, which may be just 184 days back, and in the same fiscal year. A sale that's held twice a year should be listed as two holidays.
 - **Are closures for one store or for many?** One. A chain uses one calendar, and a schedule (or a setup file) for each store.
 
 ## Rules that must always hold

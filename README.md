@@ -18,8 +18,8 @@ Each prints CSV. The exit code is 1 for a mistake in the data, 2 for a wrong com
 that can't be read, and 3 if the output couldn't be written.
 
 ### The setup file
-[examples/nrf.json](examples/nrf.json) describes the 4-5-4 calendar and one store. The first three
-fields are required.
+[examples/nrf.json](examples/nrf.json) describes the 4-5-4 calendar and one store, and
+[examples/market.json](examples/market.json) a year of 13 periods. The first three fields are required.
 
 | Field | Meaning |
 |-|-|
@@ -83,23 +83,57 @@ fn main() {
 ```
 
 ## What's proved, and what's tested
-Proved, for every call that returns:
-- Every date is in exactly one fiscal year, period and week. A year has 52 or 53 weeks, and ends on
-  the weekday and at the distance from the month's end that its rule gives.
-- A spread amount's pieces add up to it exactly. They cover its dates with no gap or overlap, and
-  each lies in the period that it names and is less than a cent from its share by days.
-- A day in a closure, on a closed weekday or on a closed holiday isn't a trading day.
-- No day from last year is used twice in a comparison, and no pair has a day in a closure or on a
-  closed weekday.
-- Given each day's holiday and whether it's a trading day, the matching pairs only trading days. It
-  pairs a holiday only with the same holiday, and with last year's whenever the store traded on both.
-  An ordinary day gets its usual partner whenever both are ordinary trading days. Handing it the
-  right days, and turning its answers into dates, is only tested.
+These are proved of the library's public calls, for every input. The command runs the same code.
+
+The calendar:
+- It follows the rules that you gave. A year has 52 or 53 weeks, ends on the day that your year-end
+  rule names, and is called what `named_for` says. Its periods follow your pattern, and the extra
+  week goes to the period that you chose.
+- Every date is in exactly one fiscal year, period and week, and `locate` finds them.
+- Rules are refused only if the pattern doesn't fill 52 weeks, or the extra week's period doesn't
+  exist. A year is refused only if its name, or a date that it needs, is outside 0 to 9999.
+
+Trading days:
+- The store trades on every day but those in a closure, on a closed weekday or on a holiday that's
+  marked closed. A day counts as the first listed holiday that falls on it.
+- A holiday falls on just the dates that its rule and offset give. For the two Easters, that means
+  the dates from the program's own formulas (see below).
+
+Spreading:
+- The pieces add up to the amount exactly. Each period that its dates touch gets one piece, and they
+  cover those dates with no gap or overlap.
+- Each piece is less than a cent from its share by trading days, or by calendar days if the dates
+  have no trading day. A piece with no days is 0.00, and none has the opposite sign to the amount.
+
+Comparing:
+- A comparison has every date of the fiscal year, in order, each with the holiday that it counts as.
+- No day from last year is used twice, and the store traded on both days of every pair.
+- A holiday is paired only with the last time that it took place, within 546 days. It always is, if
+  the store traded on both days and both count as that holiday.
+- An ordinary day is paired only with an ordinary day of the last fiscal year. That's its usual
+  partner under the alignment, or its swap if that partner was a holiday. It always is, if there's
+  such a day and the store traded on both.
+- A day with no partner has the right reason.
+
+`Calendar.new`, `locate`, `year`, `spread` and `compare` always end, and never panic, so long as
+memory lasts.
+
+The proofs go by definitions that are worth reading: [calendar_rules.stet](src/calendar_rules.stet),
+[comparison_rules.stet](src/comparison_rules.stet), and the spec functions in
+[holidays.stet](src/holidays.stet), [schedule.stet](src/schedule.stet) and
+[spreading.stet](src/spreading.stet). They take the standard library's dates and decimals as right.
 
 Only tested:
-- Weekdays, the dates of month ends and holidays, which holiday a day counts as, and that a holiday
-  closes the store only if it's marked so.
-- That periods follow the pattern, which one gets the extra week, what a year is called, and which
-  weeks each alignment matches.
-- Which piece gets an odd cent, and that a swap is found when there is one.
-- Reading the files, printing the tables, and that valid input causes no panic.
+- That the formulas for Easter and Orthodox Easter give the churches' dates. Each is compared with
+  another formula for every year. All that's proved is that it's a Sunday, from March 22 to April 25
+  for Easter, and from March to July for Orthodox Easter.
+- Month ends just outside the years 0 to 9999, which the first and last fiscal years use. Those
+  inside are proved to be the standard calendar's, as are weekdays.
+- Which piece gets an odd cent, and so that a refund mirrors its charge.
+- What a refusal says.
+- All that the command adds: reading the files, `--period`, printing the tables and the exit codes.
+
+Checked at run time, when the value is made: that a span doesn't end before it starts, that holidays
+have different names that aren't blank, that listed dates are in order and more than 183 days apart,
+and the ranges of numbers. The command refuses a file that breaks one of these. Code that builds
+such a value panics.

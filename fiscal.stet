@@ -57,8 +57,7 @@ pub fn spread(amount: Money, dates: Span, fiscal_calendar: Calendar, store: Sche
   claim result.counts_trading_days(dates, store)
   claim result.shares_fairly(amount)
 
-  // A period that counts no day pays nothing, and a charge never gives one a refund, or the
-  // reverse.
+  // A period that counts no day pays nothing, and no piece has the opposite sign to the amount.
   claim every piece in result.pieces {
     (piece.days > 0 or piece.amount.units == 0)
       and (amount.units < 0 or piece.amount.units >= 0)

@@ -1,6 +1,6 @@
 // The rules that a business gives for its calendar, and what they mean. A Calendar's claims are
-// stated in these words, so they mustn't share its code. Years go by their names here, and periods
-// count from 1.
+// stated in these words, so they mustn't share its code, apart from the year end. Years go by their
+// names here, and periods count from 1.
 import ./days { Span }
 import ./year_end { YearEnd }
 

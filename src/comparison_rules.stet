@@ -6,6 +6,7 @@ import ./comparison { Alignment, ComparedDay }
 import ./matching { Match, Outcome }
 import ./schedule { Schedule }
 
+// What's being compared, with its days as numbers.
 pub spec data Terms {
   schedule: Schedule,
   last_years_first: Int,
@@ -46,7 +47,7 @@ pub spec fn uses_no_day_twice(days: [ComparedDay]) -> Bool {
 }
 
 // No pair may mislead, however it was chosen. The store traded on both days, and they're the same
-// holiday, or else both ordinary and a fiscal year apart.
+// holiday, or else both ordinary with the partner in the last fiscal year.
 pub spec fn Terms.is_fair(self, day: ComparedDay) -> Bool {
   opaque
 
