@@ -62,6 +62,27 @@ test "a holiday at the year end meets last year's, whichever fiscal year that wa
   expect outcome_on("2023-01-01", schedule, calendar) == "holiday 2022-01-01"
 }
 
+// The outcome on the second of a listed holiday's two dates.
+fn listed_outcome(earlier: Str, later: Str) -> Text {
+  fair = Holiday { name: "Fair", on: :listed(Listed { dates: [date(earlier), date(later)] }) }
+  outcome_on(later, Schedule { holidays: [fair] })
+}
+
+// Fiscal 2023 starts on 2023-01-29, and fiscal 2024 on 2024-02-04.
+test listed_outcome {
+  // These aren't last year's: one is from this spring, and one from the year before last.
+  "2024-03-01", "2024-09-02" => "no_holiday_last_year"
+  "2022-09-01", "2024-02-15" => "no_holiday_last_year"
+
+  // A holiday may move a long way, if it was in the last fiscal year.
+  "2023-01-29", "2024-06-01" => "holiday 2023-01-29"
+  "2024-02-03", "2024-09-02" => "holiday 2024-02-03"
+
+  // Fiscal 2023 had no Lunar New Year, and fiscal 2024 had two.
+  "2023-01-22", "2024-02-10" => "holiday 2023-01-22"
+  "2024-02-10", "2025-01-29" => "holiday 2024-02-10"
+}
+
 test "two holidays that shared a day last year don't both get it" {
   schedule = Schedule {
     holidays: [Holiday { name: "Easter", on: :easter }, fixed_holiday("April Fools", 4, 1)],
