@@ -46,8 +46,8 @@ pub spec fn uses_no_day_twice(days: [ComparedDay]) -> Bool {
   }
 }
 
-// No pair may mislead, however it was chosen. The store traded on both days, and they're the same
-// holiday, or else both ordinary with the partner in the last fiscal year.
+// No pair may mislead, however it was chosen. The store traded on both days, they're the same
+// holiday or else both ordinary, and the partner is from last year.
 pub spec fn Terms.is_fair(self, day: ComparedDay) -> Bool {
   opaque
 
@@ -57,8 +57,17 @@ pub spec fn Terms.is_fair(self, day: ComparedDay) -> Bool {
     and @schedule.trades_on(earlier)
     and @schedule.holiday_on(earlier) == @schedule.holiday_on(today)
     and (how == :holiday) == (day.holiday is not none)
-    and (if how == :holiday { earlier < today } else { @last_years_first <= earlier < @first })
+    and (if how == :holiday {
+      @is_from_last_year(earlier, today)
+    } else {
+      @last_years_first <= earlier < @first
+    })
     and (how != :weekday or (today - earlier) is 364 | 371)
+}
+
+// What a holiday may count as last year: the last fiscal year, or else 50 to 55 weeks ago.
+internal spec fn Terms.is_from_last_year(self, earlier: Int, today: Int) -> Bool {
+  @last_years_first <= earlier < @first or 7 * 50 <= today - earlier <= 7 * 55
 }
 
 // The day has its holiday's name, and the one outcome that the rules give it.
