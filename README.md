@@ -108,8 +108,9 @@ Spreading:
 Comparing:
 - A comparison has every date of the fiscal year, in order, each with the holiday that it counts as.
 - No day from last year is used twice, and the store traded on both days of every pair.
-- A holiday is paired only with the last time that it took place, within 546 days. It always is, if
-  the store traded on both days and both count as that holiday.
+- A holiday is paired only with the last time that it took place, and only if that was last year:
+  in the last fiscal year and within 546 days, or else 50 to 55 weeks earlier. It always is, if the
+  store traded on both days and both count as that holiday.
 - An ordinary day is paired only with an ordinary day of the last fiscal year. That's its usual
   partner under the alignment, or its swap if that partner was a holiday. It always is, if there's
   such a day and the store traded on both.

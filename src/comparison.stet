@@ -38,13 +38,15 @@ pub fn compare(
   this_year = calendar.year(year).dates
   dates = Span.of_days(this_year.first.day_number() - year_and_a_half, this_year.last.day_number())
     else fail Problem.year_out_of_range(year)
+  last_years_weeks = calendar.year(year - 1).week_count
   week_gap = match alignment {
     :restated => 52
-    :same_week => calendar.year(year - 1).week_count
+    :same_week => last_years_weeks
   }
 
   window = Window {
     days: schedule.days(dates),
+    last_start: year_and_a_half - 7 * last_years_weeks,
     start: year_and_a_half,
     weekday_gap: 7 * week_gap,
     holiday_days: schedule.holidays.map(holiday => indexes_of(holiday, dates)),

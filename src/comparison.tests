@@ -81,6 +81,12 @@ test listed_outcome {
   // Fiscal 2023 had no Lunar New Year, and fiscal 2024 had two.
   "2023-01-22", "2024-02-10" => "holiday 2023-01-22"
   "2024-02-10", "2025-01-29" => "holiday 2024-02-10"
+
+  // Outside the last fiscal year, it has to be 50 to 55 weeks ago.
+  "2024-02-04", "2025-01-18" => "no_holiday_last_year"
+  "2024-02-04", "2025-01-19" => "holiday 2024-02-04"
+  "2023-01-28", "2024-02-17" => "holiday 2023-01-28"
+  "2023-01-28", "2024-02-18" => "no_holiday_last_year"
 }
 
 test "two holidays that shared a day last year don't both get it" {
@@ -99,7 +105,8 @@ test "a holiday that was hidden last time doesn't get the time before that" {
   fair = Holiday { name: "Fair", on: :listed(Listed { dates }) }
   expect outcome_on("2024-11-07", Schedule { holidays: [easter, fair] }) == "no_holiday_last_year"
   expect outcome_on("2024-10-03", Schedule { holidays: [easter, fair] }) == "holiday_last_year"
-  expect outcome_on("2024-11-07", Schedule { holidays: [fair, easter] }) == "holiday 2024-05-05"
+  expect outcome_on("2024-05-05", Schedule { holidays: [fair, easter] }) == "holiday 2023-10-05"
+  expect outcome_on("2024-11-07", Schedule { holidays: [fair, easter] }) == "no_holiday_last_year"
 }
 
 test "a year whose past is before the year 0 is refused" {

@@ -6,6 +6,7 @@ spec fn origin(terms: Terms) -> Int { terms.first - 546 }
 
 spec fn describes(window: Window, terms: Terms) -> Bool {
   window.start == 546
+    and window.last_start == terms.last_years_first - origin(terms)
     and days.is_date(origin(terms))
     and days.is_date(terms.last)
     and window.days.size == terms.last - origin(terms) + 1

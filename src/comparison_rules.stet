@@ -86,13 +86,18 @@ pub spec fn Terms.is_right(self, day: ComparedDay) -> Bool {
     }
 }
 
-// A holiday meets the last time that it took place, and never falls back on its weekday.
+// A holiday meets the last time that it took place, if that was last year. It never falls back on
+// its weekday.
 internal spec fn Terms.suits_holiday(self, today: Int, outcome: Outcome<Date>) -> Bool {
   if outcome is :left_out(:no_holiday_last_year) {
-    every earlier in today - 546..today { not @is_last_time(earlier, today) }
+    every earlier in today - 546..today {
+      not (@is_last_time(earlier, today) and @is_from_last_year(earlier, today))
+    }
   } else {
     any earlier: Int {
-      @is_last_time(earlier, today) and @offers(outcome, :holiday, earlier)
+      @is_last_time(earlier, today)
+        and @is_from_last_year(earlier, today)
+        and @offers(outcome, :holiday, earlier)
     }
   }
 }

@@ -56,6 +56,14 @@ test "Orthodox Easter agrees with another formula in every year" {
   }
 }
 
+// A comparison relies on this, when Easter crosses the year end.
+test "each Easter is 50 to 55 weeks after the one before" {
+  for year in 1..=9999 {
+    expect 7 * 50 <= easter(year) - easter(year - 1) <= 7 * 55
+    expect 7 * 50 <= orthodox_easter(year) - orthodox_easter(year - 1) <= 7 * 55
+  }
+}
+
 test "an nth weekday agrees with a search of the month" (rule: NthWeekday, year: time.Year) {
   month = time.YearMonth { year, month: rule.month }
   found = month.first_day()

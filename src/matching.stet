@@ -5,8 +5,13 @@ import ./schedule { StoreDay }
 // Anything longer ago than this is nearer to two years than to one.
 pub const year_and_a_half = 546
 
+// How far apart two Easters can be. The lunar and fixed holidays stay within that.
+const shortest_year = 350
+const longest_year = 385
+
 pub data Window {
   days: List<StoreDay>,
+  last_start: Size,   // the last fiscal year's first day
   start: Size,        // this year's first day
   weekday_gap: Size,  // how far back the same weekday of the matching week is
   // For each holiday, every day that it took place, even if that day counts as another.
@@ -25,7 +30,7 @@ pub type Match =
 pub type Reason =
   | closed
   | closed_last_year
-  | no_holiday_last_year  // this holiday didn't take place, or was hidden by another
+  | no_holiday_last_year  // this holiday didn't take place last year, or was hidden by another
   | holiday_last_year     // the usual partner was a holiday, which left no day free
   | extra_week            // last year had no matching week
 
@@ -47,7 +52,7 @@ pub fn Window.outcome(self, today: Size) -> Outcome<Size> {
 
   // A holiday always gets last year's, if the store was open for both.
   claim every earlier in 0..today {
-    if @is_last_time(earlier, today) and @days[today].is_open and @days[earlier].is_open {
+    if @is_match(earlier, today) and @days[today].is_open and @days[earlier].is_open {
       result is :paired(:holiday, partner) and partner == earlier
     }
   }
@@ -62,7 +67,7 @@ pub fn Window.outcome(self, today: Size) -> Outcome<Size> {
   }
 
   claim match result {
-    :paired(:holiday, partner) => @is_last_time(partner, today)
+    :paired(:holiday, partner) => @is_match(partner, today)
     :paired(:weekday, partner) => holiday is none and partner == usual < @start
     :paired(:swap, partner) => holiday is none
       and usual < @start
@@ -78,10 +83,10 @@ pub fn Window.outcome(self, today: Size) -> Outcome<Size> {
     :left_out(:closed_last_year) => if holiday is none {
       @trail_end(today, @days.size) is some(free) and not @days[free].is_open
     } else {
-      any earlier in 0..today { @is_last_time(earlier, today) and not @days[earlier].is_open }
+      any earlier in 0..today { @is_match(earlier, today) and not @days[earlier].is_open }
     }
     :left_out(:no_holiday_last_year) => holiday is not none
-      and every earlier in 0..today { not @is_last_time(earlier, today) }
+      and every earlier in 0..today { not @is_match(earlier, today) }
     :left_out(:holiday_last_year) =>
       holiday is none and usual < @start and @trail_end(today, @days.size) is none
     :left_out(:extra_week) => holiday is none and usual >= @start
@@ -89,7 +94,11 @@ pub fn Window.outcome(self, today: Size) -> Outcome<Size> {
 
   if not @days[today].is_open { return :left_out(:closed) }
   if @days[today].holiday is not none {
-    return @pair(:holiday, @last_time(today) else return :left_out(:no_holiday_last_year))
+    if @last_time(today) is some(last) and @is_from_last_year(last, today) {
+      return @pair(:holiday, last)
+    }
+
+    return :left_out(:no_holiday_last_year)
   }
 
   partner = today - @weekday_gap
@@ -107,7 +116,18 @@ fn Window.pair(self, how: Match, partner: Size) -> Outcome<Size> {
   if @days[partner].is_open { :paired(how, partner) } else { :left_out(:closed_last_year) }
 }
 
-// Whether `earlier` is last year's day for the holiday that's on `later`.
+// Whether `earlier` is last year's day for the holiday that's on `today`.
+spec fn Window.is_match(self, earlier: Int, today: Int) -> Bool {
+  @is_last_time(earlier, today) and @is_from_last_year(earlier, today)
+}
+
+// A holiday near the year end can fall twice in one fiscal year, or miss one. So a day outside the
+// last fiscal year counts too, if it's about a year ago.
+fn Window.is_from_last_year(self, earlier: Size, today: Size) -> Bool {
+  @last_start <= earlier < @start or shortest_year <= today - earlier <= longest_year
+}
+
+// Whether `earlier` is the last time that `later`'s holiday took place.
 pub spec fn Window.is_last_time(self, earlier: Int, later: Int) -> Bool {
   0 <= earlier < later < @days.size
     and later - earlier <= year_and_a_half

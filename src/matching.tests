@@ -11,7 +11,7 @@ fn window(last_year: Str, this_year: Str) -> Window {
     if day.holiday is some(index) { holiday_days[index].push(at) }
   }
 
-  Window { days, start: last_year.size, weekday_gap: last_year.size, holiday_days }
+  Window { days, last_start: 0, start: last_year.size, weekday_gap: last_year.size, holiday_days }
 }
 
 // Shows each partner's index, or why there's none.
