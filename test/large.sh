@@ -22,3 +22,12 @@ awk 'BEGIN {
 right=$(awk -F, 'NR > 1 { sub(/\./, "", $8); cents[$1] += $8 }
   END { for (id in cents) if (cents[id] == id + 0) right++; print right }' out)
 [ "$right" = 100000 ] || { echo "only $right amounts add up"; exit 1; }
+
+# Leases with no end date make a table of 50 GB from a small file. It can't be held in memory, so
+# its first rows have to come before the rest are worked out.
+awk 'BEGIN {
+  print "id,first,last,amount"
+  for (i = 1; i <= 10000; i++) print i ",2024-02-04,9999-12-31,0"
+}' > open.csv
+row=$(timeout 15 "$PROGRAM" spread "$setup" open.csv | sed -n '2 { p; q; }')
+[ "$row" = 1,2024,1,2024-02-04,2024-03-02,28,trading_days,0.00 ] || { echo "first row: '$row'"; exit 1; }
