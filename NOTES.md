@@ -30,5 +30,5 @@ The spec is silent on these. Each has the answer that the program gives today.
 - Holidays need different names, and an offset is at most 365 days either way. A holiday on a weekend isn't moved to a weekday.
 - A comparison is of one fiscal year. `--period` prints some of its rows, and never changes a partner.
 - An unknown field in the setup is refused. Extra columns in the amounts file are ignored, and spaces around a cell are dropped.
-- One bad amount refuses the whole file, and nothing is printed.
+- One bad amount refuses the whole file, and nothing is printed. Otherwise rows are printed as they're made, so a long table needs no more memory than its longest amount.
 - An id or a holiday name that a spreadsheet would run as a formula is printed with a ' before it.

@@ -6,7 +6,7 @@ import time { Date }
 import ./amounts { Amount }
 import ./calendar
 import ./comparison { Alignment, compare }
-import ./reports
+import ./reports { Table }
 import ./setup { Setup }
 
 // Works with a retail fiscal calendar. SETUP is a JSON file that describes it. The output is CSV.
@@ -43,34 +43,34 @@ fn read_amounts(file: cli.File) -> List<Amount> {
   amounts.parse(text) catch e { fail BadFile { name: file.text(), reason: "{e}" } }
 }
 
-fn comparison_table(setup: Setup, year: Int, options: CompareOptions) -> Text {
+fn comparison_table(setup: Setup, year: Int, options: CompareOptions) -> Table {
   var days = compare(year, setup.calendar, setup.schedule, options.align)
   if options.period is some(period) {
     days.retain(day => setup.calendar.locate(day.date).period == period)
     if days.is_empty() { fail calendar.Problem.no_such_period(period) }
   }
 
-  reports.pairs(setup.calendar, days)
+  :pairs(setup.calendar, days)
 }
 
-// Returns the whole table, so that a command that fails has printed none of it.
-fn run(command: Command) -> Text {
+// Reads and checks all of the input, so that a command that's refused has printed nothing.
+fn prepare(command: Command) -> Table {
   match command {
-    :calendar(file, year) => reports.periods(read_setup(file).calendar.year(year))
-    :locate(file, dates) => reports.positions(read_setup(file).calendar, dates)
-    :spread(file, amounts_file) => reports.pieces(read_setup(file), read_amounts(amounts_file))
+    :calendar(file, year) => :periods(read_setup(file).calendar.year(year))
+    :locate(file, dates) => :positions(read_setup(file).calendar, dates)
+    :spread(file, amounts_file) => :pieces(read_setup(file), read_amounts(amounts_file))
     :compare(file, year, options) => comparison_table(read_setup(file), year, options)
   }
 }
 
 fn main() -> u8 {
   command = cli.read<Command>("fiscal") catch e { return cli.report(e) }
-  output = run(command) catch e {
+  report = prepare(command) catch e {
     exit_code: u8 = if e is io.Error(_) { 2 } else { 1 }
     return io.report(exit_code, "fiscal: {system.unquoted_line("{e}")}")
   }
 
-  io.with_stdout(add => add(output)) catch e {
+  io.with_stdout(add => report.write(add)) catch e {
     return io.report(3, "fiscal: the output is incomplete: {e}")
   }
 

@@ -1,11 +1,29 @@
 // The library's answers as CSV tables.
 import csv
+import io
 import time { Date }
 import ./amounts { Amount }
 import ./calendar { Calendar, FiscalYear }
 import ./comparison { ComparedDay }
 import ./setup { Setup }
 import ./spreading { spread }
+
+// What a command prints. Its input has all been accepted, so only the output can still fail.
+pub type Table =
+  | periods(FiscalYear)
+  | positions(Calendar, List<Date>)
+  | pieces(Setup, List<Amount>)
+  | pairs(Calendar, List<ComparedDay>)
+
+// Hands over each row as it's made, since a small file of long amounts can have millions.
+pub fn Table.write(self, add: fn([u8]) fails io.Error) fails io.Error {
+  match self {
+    :periods(year) => write_periods(year, add)
+    :positions(calendar, dates) => write_positions(calendar, dates, add)
+    :pieces(setup, amounts) => write_pieces(setup, amounts, add)
+    :pairs(calendar, days) => write_pairs(calendar, days, add)
+  }
+}
 
 // Quotes a name from the input if it needs that, and keeps a spreadsheet from running it as a
 // formula. Whole rows don't go through the writer, since it would quote every cell beside a
@@ -18,44 +36,38 @@ fn name_cell(name: Str) -> Text {
   writer.take_text().trim_suffix("\n")
 }
 
-pub fn periods(year: FiscalYear) -> Text {
-  var out = "year,period,first,last,weeks\n"
+fn write_periods(year: FiscalYear, add: fn([u8]) fails io.Error) {
+  add("year,period,first,last,weeks\n")
   for period in year.periods {
     dates = period.dates
-    out.add("{year.name},{period.number},{dates.first},{dates.last},{period.week_count}\n")
+    add("{year.name},{period.number},{dates.first},{dates.last},{period.week_count}\n")
   }
-
-  out
 }
 
-pub fn positions(calendar: Calendar, dates: [Date]) -> Text {
-  var out = "date,year,period,week,day\n"
+fn write_positions(calendar: Calendar, dates: [Date], add: fn([u8]) fails io.Error) {
+  add("date,year,period,week,day\n")
   for date in dates {
     at = calendar.locate(date)
-    out.add("{date},{at.year},{at.period},{at.week},{at.day_of_week}\n")
+    add("{date},{at.year},{at.period},{at.week},{at.day_of_week}\n")
   }
-
-  out
 }
 
-pub fn pieces(setup: Setup, amounts: [Amount]) -> Text {
-  var out = "id,year,period,first,last,days,basis,amount\n"
+fn write_pieces(setup: Setup, amounts: [Amount], add: fn([u8]) fails io.Error) {
+  add("id,year,period,first,last,days,basis,amount\n")
   for row in amounts {
     id = name_cell(row.id)
     result = spread(row.amount, row.dates(), setup.calendar, setup.schedule)
     for piece in result.pieces {
       part = piece.part
-      out.add("{id},{part.year},{part.period},{part.dates.first},{part.dates.last},")
-      out.add("{piece.days},{result.basis},{piece.amount}\n")
+      add("{id},{part.year},{part.period},{part.dates.first},{part.dates.last},")
+      add("{piece.days},{result.basis},{piece.amount}\n")
     }
   }
-
-  out
 }
 
 // Has a row for each trading day, so that one with no partner doesn't go unnoticed.
-pub fn pairs(calendar: Calendar, days: [ComparedDay]) -> Text {
-  var out = "date,period,week,holiday,last_year,match,reason\n"
+fn write_pairs(calendar: Calendar, days: [ComparedDay], add: fn([u8]) fails io.Error) {
+  add("date,period,week,holiday,last_year,match,reason\n")
   for day in days {
     outcome = match day.outcome {
       :paired(how, partner) => "{partner},{how},"
@@ -64,8 +76,6 @@ pub fn pairs(calendar: Calendar, days: [ComparedDay]) -> Text {
     }
 
     at = calendar.locate(day.date)
-    out.add("{day.date},{at.period},{at.week},{name_cell(day.holiday else "")},{outcome}\n")
+    add("{day.date},{at.period},{at.week},{name_cell(day.holiday else "")},{outcome}\n")
   }
-
-  out
 }
