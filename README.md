@@ -92,6 +92,8 @@ The calendar:
 - Every date is in exactly one fiscal year, period and week, and `locate` finds them.
 - Rules are refused only if the pattern doesn't fill 52 weeks, or the extra week's period doesn't
   exist. A year is refused only if its name, or a date that it needs, is outside 0 to 9999.
+- Weekdays and month ends are the standard calendar's. The month ends just outside the years 0 to
+  9999, which the first and last fiscal years use, follow its 400-year cycle.
 
 Trading days:
 - The store trades on every day but those in a closure, on a closed weekday or on a holiday that's
@@ -128,8 +130,6 @@ Only tested:
 - That the formulas for Easter and Orthodox Easter give the churches' dates. Each is compared with
   another formula for every year. All that's proved is that it's a Sunday, from March 22 to April 25
   for Easter, and from March to July for Orthodox Easter.
-- Month ends just outside the years 0 to 9999, which the first and last fiscal years use. Those
-  inside are proved to be the standard calendar's, as are weekdays.
 - Which piece gets an odd cent, and so that a refund mirrors its charge.
 - What a refusal says.
 - All that the command adds: reading the files, `--period`, printing the tables and the exit codes.

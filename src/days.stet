@@ -82,6 +82,13 @@ pub proof fn agrees_with_dates(date: Date) {
   time.day_number_matches_epoch_day(date)
 }
 
+// The calendar repeats every 400 years, which carries that over to the years that no Date has.
+pub proof fn month_ends_repeat(year: Year, month: time.Month) {
+  claim if year <= 9610 {
+    month_end(year + 400, month) == month_end(year, month) + 146_097
+  }
+}
+
 // A date is in no year but its own, and only the two beside that are within 365 days of it.
 internal proof fn years_apart(date: Date, year: Year) {
   claim if year < date.year { month_end(year, 12) < date.day_number() }
