@@ -59,7 +59,7 @@ Each day on which the store trades gets a row, such as these:
 | `holiday` | the same holiday |
 | `weekday` | the same weekday, 364 days earlier, or with `--align same-week` in the week with the same number |
 | `swap` | the day that a holiday left free when it took this day's usual partner |
-| `none` | missing. The reason is `closed_last_year`, `extra_week`, `no_holiday_last_year`, or `holiday_last_year` if the usual partner was a holiday that left no day free |
+| `none` | missing. The reason is `closed_last_year`, `extra_week`, `no_holiday_last_year` (also if that day counted as another holiday), or `holiday_last_year` if the usual partner was a holiday that left no day free |
 
 ## The library
 Add it to a project with `stet add PATH/TO/THIS/FOLDER shop/fiscal`. [fiscal.stet](fiscal.stet) lists
