@@ -57,9 +57,9 @@ test "spread prints each amount's pieces" with scenarios {
   })
 }
 
-fn spread_rows(rows: Str) -> CommandResult {
+fn spread_rows(rows: Str, setup_file: Str = "nrf.json") -> CommandResult {
   write_file("rows.csv", "id,first,last,amount\n{rows}")
-  run_command("spread nrf.json rows.csv")
+  run_command("spread {setup_file} rows.csv")
 }
 
 test "an id is quoted, and can't run as a formula" with scenarios {
@@ -160,6 +160,77 @@ test "compare prints every reason, and a holiday's name can't run as a formula" 
       "2024-09-28,13,53,,,none,extra_week",
       "2024-09-29,13,53,,,none,extra_week",
     ]
+  })
+}
+
+// Writes base.json, which has the example's calendar, these holidays and no closures.
+fn write_base(holidays: Str) {
+  calendar_fields = example_setup.cut_text(`"holidays"`).0
+  write_file("base.json", calendar_fields + `"holidays": [` + holidays + "]}")
+}
+
+// A listed holiday as JSON. `rule` is its rule's other members, and `more` is the holiday's.
+fn listed(name: Str, rule: Str, more: Str = "") -> Text {
+  "\{\"name\": \"{name}\", \"on\": \{\"rule\": \"listed\", {rule}}{more}}"
+}
+
+fn ran_out(holiday: Str, through: Str) -> Text {
+  "the days of {holiday} are only known through {through}, so add dates or set `through`"
+}
+
+test "compare refuses a year that outlasts a holiday's list, but calendar and locate don't"
+    with scenarios {
+  with_tool(() => {
+    expect run_command("compare nrf.json 2026").exit_code == 0
+    expect run_command("compare nrf.json 2027") == refused(ran_out("Diwali", "2027-10-23"))
+    expect run_command("compare nrf.json 2027 --period 1")
+      == refused(ran_out("Diwali", "2027-10-23"))
+    expect run_command("calendar nrf.json 2027").stdout.lines().size == 1 + 12
+    expect run_command("locate nrf.json 2027-10-29")
+      == printed(["date,year,period,week,day", "2027-10-29,2027,9,39,6"])
+  })
+}
+
+test "a list's `through` has to reach the end of the year that's compared" with scenarios {
+  with_tool(() => {
+    write_base(listed("Fair", `"dates": ["2023-06-10"]`))
+    expect run_command("compare base.json 2024") == refused(ran_out("Fair", "2024-05-24"))
+
+    write_base(listed("Fair", `"dates": ["2023-06-10"], "through": "2025-01-31"`))
+    expect run_command("compare base.json 2024") == refused(ran_out("Fair", "2025-01-31"))
+
+    write_base(listed("Fair", `"dates": ["2023-06-10"], "through": "2025-02-01"`))
+    expect run_command("compare base.json 2024").stdout.lines().size == 1 + 364
+    expect unusual_rows("compare base.json 2024") == ["2024-06-08,5,18,,,none,holiday_last_year"]
+
+    write_base(listed("Fair", `"dates": ["2023-06-10"], "through": "2023-06-09"`))
+    expect run_command("calendar base.json 2024")
+      == refused(`base.json: "holidays[0].on": ` + "`through` can't be before the last date")
+  })
+}
+
+test "an amount that outlasts a closed holiday's list refuses the whole file" with scenarios {
+  with_tool(() => {
+    rent = "rent,2025-03-01,2025-03-26,2600.00\n"
+    rates = "rates,2025-03-01,2025-03-27,2700.00\n"
+    rent_rows = [
+      "id,year,period,first,last,days,basis,amount",
+      "rent,2025,1,2025-03-01,2025-03-01,1,trading_days,100.00",
+      "rent,2025,2,2025-03-02,2025-03-26,25,trading_days,2500.00",
+    ]
+
+    write_base(listed("Eid", `"dates": ["2024-04-10"]`, `, "offset": 1, "closed": true`))
+    expect spread_rows(rent, "base.json") == printed(rent_rows)
+    expect spread_rows(rent + rates, "base.json")
+      == refused("rows.csv: can't spread rates: {ran_out("Eid", "2025-03-26")}")
+
+    write_base(listed("Eid", `"dates": ["2024-04-10"]`, `, "offset": 1`))
+    expect spread_rows(rent + rates, "base.json") == printed(
+      rent_rows + [
+        "rates,2025,1,2025-03-01,2025-03-01,1,trading_days,100.00",
+        "rates,2025,2,2025-03-02,2025-03-27,26,trading_days,2600.00",
+      ]
+    )
   })
 }
 
