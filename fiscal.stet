@@ -52,6 +52,7 @@ pub type Piece = spreading.Piece
 pub fn spread(amount: Money, dates: Span, fiscal_calendar: Calendar, store: Schedule) -> Spread {
   claim never panics
   claim terminates
+  claim if succeeds { store.knows_trading_days_through(dates.last.day_number()) }
   claim result.pieces.sum(piece => piece.amount.units) == amount.units
   claim result.has_a_piece_per_period(dates, fiscal_calendar.rules)
   claim result.counts_trading_days(dates, store)
@@ -85,6 +86,7 @@ pub fn compare(
   claim never panics
   claim terminates
   claim succeeds == fiscal_calendar.rules.has_dates(year, 546)
+  claim if succeeds { store.knows_holidays_through(terms.last) }
   claim if succeeds { terms.is_whole_year(result) }
   claim if succeeds { uses_no_day_twice(result) }
   claim if succeeds {

@@ -31,13 +31,30 @@ pub data NthWeekday { nth: Nth, weekday: Weekday, month: time.Month }
 
 // A holiday is compared with the last time that it took place, so it has to be a yearly event. Each
 // day of a longer festival is a holiday of its own.
-pub data Listed { dates: List<Date> }
-  where are_yearly(dates), "the dates have to be in order, and more than half a year apart"
+pub data Listed {
+  dates: List<Date>,
+  through: Date? = none,  // the last day for which the holiday's days are known, with no offset
+}
+  where are_yearly(dates), "the dates have to be in order, and more than half a year apart",
+    are_all_by(dates, through), "`through` can't be before the last date"
 
 const half_year = 183
 
 fn are_yearly(dates: [Date]) -> Bool {
   every i in 1..dates.size { time.days_between(dates[i - 1], dates[i]) > half_year }
+}
+
+fn are_all_by(dates: [Date], through: Date?) -> Bool {
+  if through is some(end) { dates.all(date => date <= end) } else { true }
+}
+
+// Whether the holiday's days are known up to and including this one. A list that doesn't say runs
+// out when the holiday could next return, 50 weeks after its last day.
+pub spec fn Holiday.is_known_through(self, day: Int) -> Bool {
+  :listed(listed) = @on else return true
+  if listed.through is some(through) { return day <= through.day_number() }
+  last = listed.dates.last() else return true
+  day < last.day_number() + @offset + 7 * 50
 }
 
 // Whether the holiday takes place on a day. The claims about trading days and comparisons go by

@@ -41,6 +41,16 @@ pub spec fn Schedule.holiday_on(self, day: Int) -> Int? {
   @holidays.find_where(holiday => holiday.falls_on(day))
 }
 
+// Whether no holiday's list has run out by a day.
+pub spec fn Schedule.knows_holidays_through(self, day: Int) -> Bool {
+  every holiday in @holidays { holiday.is_known_through(day) }
+}
+
+// The same, for just the holidays that shut the store.
+pub spec fn Schedule.knows_trading_days_through(self, day: Int) -> Bool {
+  every holiday in @holidays { not holiday.closed or holiday.is_known_through(day) }
+}
+
 // Describes each day of a span, in order.
 pub fn Schedule.days(self, span: Span) -> List<StoreDay> {
   spec start = span.first.day_number()
