@@ -10,7 +10,6 @@ The spec is silent on these. Each has the answer that the program gives today.
 - **May a holiday fall back on its weekday?** No. If last year's holiday was closed or didn't take place, it gets no partner.
 - **Is "last year" always the last fiscal year?** For ordinary days it is. A holiday close to the year end also meets the same holiday 50 to 55 weeks earlier, whichever fiscal year that fell in. So in a year with two Easters, the second meets the first.
 - **What if two holidays share a day?** It counts as the one that's listed first, though either can close the store. The other isn't matched in that year or the next, even if the first has no use for the day. The alternative is to try the second holiday when the first has no match.
-- **What happens past the end of a listed holiday's dates?** It doesn't take place, and nothing warns of that. So the example's Diwali is an ordinary day in 2027. The alternative is to refuse such a year, unless the holiday is marked as having ended.
 - **Are closures for one store or for many?** One. A chain uses one calendar, and a schedule (or a setup file) for each store.
 
 ## Rules that must always hold
@@ -22,6 +21,7 @@ The spec is silent on these. Each has the answer that the program gives today.
 6. Matching a holiday outranks matching a weekday.
 7. A closed day is never compared, in either year.
 8. A day is only compared with a day from last year.
+9. No comparison or spread that I'm given depends on a listed holiday's days after its `through`.
 
 ## Other rules
 - Dates run from the year 0 to 9999. Any of them can be located or spread over, but a year can't be listed or compared if that needs a date outside the range. A comparison looks back 546 days.
@@ -29,6 +29,7 @@ The spec is silent on these. Each has the answer that the program gives today.
 - A period that an amount touches only on closed days gets a piece of 0.00.
 - A holiday's match is the last time that it took place, if that was last year and at most 546 days earlier. So listed dates have to be in order and more than 183 days apart. Each day of a festival is a holiday of its own, and so is each sale of two in a year.
 - Holidays need different names, and an offset is at most 365 days either way. A holiday on a weekend isn't moved to a weekday.
+- If several amounts go past a holiday's `through`, the refusal names the first in the file, and the first listed holiday that refuses that one. A malformed amount is reported before any of them.
 - A comparison is of one fiscal year. `--period` prints some of its rows, and never changes a partner.
 - An unknown field in the setup is refused. Extra columns in the amounts file are ignored, and spaces around a cell are dropped.
 - One bad amount refuses the whole file, and nothing is printed. Otherwise rows are printed as they're made, so a long table needs no more memory than its longest amount.

@@ -32,7 +32,22 @@ that can't be read, and 3 if the output couldn't be written.
 | `closures` | Ranges, each with a `first` and a `last` date |
 
 A holiday's `rule` is `fixed` (with `month` and `day`), `weekday` (with `nth` from `first` to `fourth`
-or `last`, `weekday` and `month`), `easter`, `orthodox_easter` or `listed` (with `dates`).
+or `last`, `weekday` and `month`), `easter`, `orthodox_easter` or `listed` (with `dates`, and
+optionally `through`).
+
+A list runs out. Its `through` is the last day for which the holiday's days are known. The offset
+doesn't move it, and it can't be before the last listed date. A holiday that has ended says
+`"through": "9999-12-31"`. Left out, it's the last listed date, plus the offset, plus 349 days, since
+a yearly holiday can return in 50 weeks. An empty list with no `through` never runs out.
+
+- `compare` refuses a fiscal year that ends after any holiday's `through`, also with `--period`.
+- `spread` refuses the whole file if an amount ends after the `through` of a holiday that's marked
+  closed.
+- The refusal names the first such holiday. Add its dates, or set `through`.
+- `calendar` and `locate` don't mind.
+
+There's no such check at a list's start. Before its first date a holiday doesn't take place, and
+nothing warns of that, so list it back to the year before the first that you compare.
 
 ### Spreading
 The amounts file has the columns `id,first,last,amount`. A range includes both of its dates. Each
@@ -63,7 +78,8 @@ Each day on which the store trades gets a row, such as these:
 
 ## The library
 Add it to a project with `stet add PATH/TO/THIS/FOLDER shop/fiscal`. [fiscal.stet](fiscal.stet) lists
-what it offers, and [examples/demo.stet](examples/demo.stet) is a longer example.
+what it offers, and [examples/demo.stet](examples/demo.stet) is a longer example. `spread` and
+`compare` fail with a `RanOut` if a holiday's list has run out.
 
 ```stet
 import shop/fiscal { Calendar, Holiday, Rules, Schedule, YearEnd }
@@ -102,12 +118,15 @@ Trading days:
   the dates from the program's own formulas (see below).
 
 Spreading:
+- An amount is refused if, and only if, it ends after the `through` of a holiday that's marked closed.
 - The pieces add up to the amount exactly. Each period that its dates touch gets one piece, and they
   cover those dates with no gap or overlap.
 - Each piece is less than a cent from its share by trading days, or by calendar days if the dates
   have no trading day. A piece with no days is 0.00, and none has the opposite sign to the amount.
 
 Comparing:
+- A year is refused if, and only if, it ends after a holiday's `through`, or needs a date outside
+  the years 0 to 9999.
 - A comparison has every date of the fiscal year, in order, each with the holiday that it counts as.
 - No day from last year is used twice, and the store traded on both days of every pair.
 - A holiday is paired only with the last time that it took place, and only if that was last year:
@@ -136,5 +155,5 @@ Only tested:
 
 Checked at run time, when the value is made: that a span doesn't end before it starts, that holidays
 have different names that aren't blank, that listed dates are in order and more than 183 days apart,
-and the ranges of numbers. The command refuses a file that breaks one of these. Code that builds
-such a value panics.
+that `through` isn't before the last of them, and the ranges of numbers. The command refuses a file
+that breaks one of these. Code that builds such a value panics.

@@ -42,27 +42,35 @@ pub type MonthDay = holidays.MonthDay
 pub type NthWeekday = holidays.NthWeekday
 pub type Nth = holidays.Nth
 pub type Listed = holidays.Listed
+pub type RanOut = holidays.RanOut
 
 pub type Money = spreading.Money
 pub type Spread = spreading.Spread
 pub type Basis = spreading.Basis
 pub type Piece = spreading.Piece
 
-// Spreads an amount over the periods that its dates touch, by the store's trading days.
-pub fn spread(amount: Money, dates: Span, fiscal_calendar: Calendar, store: Schedule) -> Spread {
+// Spreads an amount over the periods that its dates touch, by the store's trading days. It fails if
+// they go past the list of a holiday that shuts the store.
+pub fn spread(amount: Money, dates: Span, fiscal_calendar: Calendar, store: Schedule) -> Spread
+    fails RanOut {
   claim never panics
   claim terminates
-  claim if succeeds { store.knows_trading_days_through(dates.last.day_number()) }
-  claim result.pieces.sum(piece => piece.amount.units) == amount.units
-  claim result.has_a_piece_per_period(dates, fiscal_calendar.rules)
-  claim result.counts_trading_days(dates, store)
-  claim result.shares_fairly(amount)
+  claim succeeds == store.knows_trading_days_through(dates.last.day_number())
+  claim if succeeds {
+    result.pieces.sum(piece => piece.amount.units) == amount.units
+  }
+
+  claim if succeeds { result.has_a_piece_per_period(dates, fiscal_calendar.rules) }
+  claim if succeeds { result.counts_trading_days(dates, store) }
+  claim if succeeds { result.shares_fairly(amount) }
 
   // A period that counts no day pays nothing, and no piece has the opposite sign to the amount.
-  claim every piece in result.pieces {
-    (piece.days > 0 or piece.amount.units == 0)
-      and (amount.units < 0 or piece.amount.units >= 0)
-      and (amount.units > 0 or piece.amount.units <= 0)
+  claim if succeeds {
+    every piece in result.pieces {
+      (piece.days > 0 or piece.amount.units == 0)
+        and (amount.units < 0 or piece.amount.units >= 0)
+        and (amount.units > 0 or piece.amount.units <= 0)
+    }
   }
 
   spreading.spread(amount, dates, fiscal_calendar, store)
@@ -74,19 +82,20 @@ pub type Outcome<Day> = matching.Outcome<Day>
 pub type Match = matching.Match
 pub type Reason = matching.Reason
 
-// Returns every day of a fiscal year, each with its partner from last year or why it has none.
+// Returns every day of a fiscal year, each with its partner from last year or why it has none. It
+// fails if the year goes past any holiday's list.
 pub fn compare(
   year: Int,
   fiscal_calendar: Calendar,
   store: Schedule,
   alignment: Alignment = :restated,
-) -> List<ComparedDay> fails Problem {
+) -> List<ComparedDay> fails Problem | RanOut {
   spec terms = Terms.of(year, fiscal_calendar.rules, store, alignment)
 
   claim never panics
   claim terminates
-  claim succeeds == fiscal_calendar.rules.has_dates(year, 546)
-  claim if succeeds { store.knows_holidays_through(terms.last) }
+  claim succeeds
+    == (fiscal_calendar.rules.has_dates(year, 546) and store.knows_holidays_through(terms.last))
   claim if succeeds { terms.is_whole_year(result) }
   claim if succeeds { uses_no_day_twice(result) }
   claim if succeeds {

@@ -1,3 +1,5 @@
+import ./src/samples
+
 test "a year can be built, spread over and compared by the public names alone" {
   nrf = Calendar.new(Rules {
     year_end: YearEnd { rule: :nearest, weekday: :saturday, month: 1 },
@@ -12,4 +14,29 @@ test "a year can be built, spread over and compared by the public names alone" {
 
   // Fiscal 2023 had 53 weeks.
   expect compare(2024, nrf, store)[1].outcome != compare(2024, nrf, store, :same_week)[1].outcome
+}
+
+fn known_through(day: Str) -> HolidayRule {
+  :listed(Listed { dates: [], through: samples.date(day) })
+}
+
+test "a caller can handle a list that has run out, and is told the first that matters" {
+  store = Schedule {
+    holidays: [
+      Holiday { name: "Open", on: known_through("2025-03-03") },
+      Holiday { name: "Shut", on: known_through("2025-03-02"), closed: true },
+      Holiday { name: "Sooner", on: known_through("2025-03-01"), closed: true },
+    ],
+  }
+
+  march = samples.span("2025-03-01", "2025-03-31")
+  expect compare(2025, samples.nrf(), store) fails RanOut {
+    holiday: "Open",
+    through: samples.date("2025-03-03"),
+  }
+
+  expect spread(1, march, samples.nrf(), store) fails RanOut {
+    holiday: "Shut",
+    through: samples.date("2025-03-02"),
+  }
 }

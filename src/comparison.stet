@@ -28,7 +28,8 @@ pub fn compare(
 
   claim never panics
   claim terminates
-  claim succeeds == calendar.rules.has_dates(year, 546)
+  claim succeeds
+    == (calendar.rules.has_dates(year, 546) and schedule.knows_holidays_through(terms.last))
   claim if succeeds { terms.is_whole_year(result) }
   claim if succeeds { uses_no_day_twice(result) }
   claim if succeeds {
@@ -38,6 +39,7 @@ pub fn compare(
   this_year = calendar.year(year).dates
   dates = Span.of_days(this_year.first.day_number() - year_and_a_half, this_year.last.day_number())
     else fail Problem.year_out_of_range(year)
+  schedule.check_holidays_through(this_year.last)
   last_years_weeks = calendar.year(year - 1).week_count
   week_gap = match alignment {
     :restated => 52

@@ -1,7 +1,8 @@
 import ./calendar_rules { Rules }
 import ./holidays { Holiday, Listed }
 import ./samples {
-  AnyCalendar, AnySchedule, closed, date, falls_on, fixed_holiday, nrf, span, trades_on,
+  AnyCalendar, AnySchedule, closed, date, ended_holiday, falls_on, fixed_holiday, nrf, span,
+  trades_on,
 }
 import ./year_end { YearEnd }
 
@@ -64,7 +65,7 @@ test "a holiday at the year end meets last year's, whichever fiscal year that wa
 
 // The outcome on the second of a listed holiday's two dates.
 fn listed_outcome(earlier: Str, later: Str) -> Text {
-  fair = Holiday { name: "Fair", on: :listed(Listed { dates: [date(earlier), date(later)] }) }
+  fair = ended_holiday("Fair", [date(earlier), date(later)])
   outcome_on(later, Schedule { holidays: [fair] })
 }
 

@@ -43,6 +43,17 @@ fn read_amounts(file: cli.File) -> List<Amount> {
   amounts.parse(text) catch e { fail BadFile { name: file.text(), reason: "{e}" } }
 }
 
+fn spread_table(take setup: Setup, file: cli.File) -> Table {
+  rows = read_amounts(file)
+  for row in rows {
+    setup.schedule.check_trading_days_through(row.last) catch e {
+      fail BadFile { name: file.text(), reason: "can't spread {row.id}: {e}" }
+    }
+  }
+
+  :pieces(setup, rows)
+}
+
 fn comparison_table(setup: Setup, year: Int, options: CompareOptions) -> Table {
   var days = compare(year, setup.calendar, setup.schedule, options.align)
   if options.period is some(period) {
@@ -58,7 +69,7 @@ fn prepare(command: Command) -> Table {
   match command {
     :calendar(file, year) => :periods(read_setup(file).calendar.year(year))
     :locate(file, dates) => :positions(read_setup(file).calendar, dates)
-    :spread(file, amounts_file) => :pieces(read_setup(file), read_amounts(amounts_file))
+    :spread(file, amounts_file) => spread_table(read_setup(file), amounts_file)
     :compare(file, year, options) => comparison_table(read_setup(file), year, options)
   }
 }

@@ -3,7 +3,7 @@ import time { Date }
 import ./calendar { Calendar }
 import ./calendar_rules { Naming, Rules, Weeks }
 import ./days { Span, Weekday }
-import ./holidays { Holiday, MonthDay, Name, NthWeekday }
+import ./holidays { Holiday, Listed, MonthDay, Name, NthWeekday }
 import ./schedule { Schedule }
 import ./year_end { YearEnd }
 
@@ -49,6 +49,11 @@ pub fn AnyCalendar.build(self) -> Calendar {
 
 pub fn fixed_holiday(name: Name, month: time.Month, day: time.Day) -> Holiday {
   Holiday { name, on: :fixed(MonthDay { month, day }) }
+}
+
+// A listed holiday that has ended, so that it never runs out.
+pub fn ended_holiday(name: Name, dates: [Date]) -> Holiday {
+  Holiday { name, on: :listed(Listed { dates, through: date("9999-12-31") }) }
 }
 
 pub fn closed(holiday: Holiday) -> Holiday { Holiday { ..holiday, closed: true } }

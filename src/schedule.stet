@@ -1,6 +1,7 @@
 // When one store trades, and which of its days are holidays.
+import time { Date }
 import ./days { Span, Weekday }
-import ./holidays { Holiday }
+import ./holidays { Holiday, RanOut }
 
 pub data Schedule {
   holidays: Holidays = [],  // a day that has two counts as the one that's listed first
@@ -51,7 +52,23 @@ pub spec fn Schedule.knows_trading_days_through(self, day: Int) -> Bool {
   every holiday in @holidays { not holiday.closed or holiday.is_known_through(day) }
 }
 
-// Describes each day of a span, in order.
+// Fails with the first holiday whose list runs out before the date.
+pub fn Schedule.check_holidays_through(self, date: Date) fails RanOut {
+  claim succeeds == @knows_holidays_through(date.day_number())
+
+  for holiday in @holidays { holiday.check_known_through(date) }
+}
+
+// The same, for just the holidays that shut the store.
+pub fn Schedule.check_trading_days_through(self, date: Date) fails RanOut {
+  claim succeeds == @knows_trading_days_through(date.day_number())
+
+  for holiday in @holidays {
+    if holiday.closed { holiday.check_known_through(date) }
+  }
+}
+
+// Describes each day of a span, in order. It goes by the listed dates, even if a list has run out.
 pub fn Schedule.days(self, span: Span) -> List<StoreDay> {
   spec start = span.first.day_number()
 

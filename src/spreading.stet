@@ -41,11 +41,16 @@ pub spec fn Spread.shares_fairly(self, amount: Money) -> Bool {
 // Returns a piece for each period that the dates touch, in order. Each is rounded toward zero, and
 // the cents left over go to the pieces that lost the most, or to the earlier of two.
 pub fn spread(amount: Money, dates: Span, calendar: Calendar, schedule: Schedule) -> Spread {
-  claim result.pieces.sum(piece => piece.amount.units) == amount.units
-  claim result.has_a_piece_per_period(dates, calendar.rules)
-  claim result.counts_trading_days(dates, schedule)
-  claim result.shares_fairly(amount)
+  claim succeeds == schedule.knows_trading_days_through(dates.last.day_number())
+  claim if succeeds {
+    result.pieces.sum(piece => piece.amount.units) == amount.units
+  }
 
+  claim if succeeds { result.has_a_piece_per_period(dates, calendar.rules) }
+  claim if succeeds { result.counts_trading_days(dates, schedule) }
+  claim if succeeds { result.shares_fairly(amount) }
+
+  schedule.check_trading_days_through(dates.last)
   parts = calendar.cut(dates)
   store_days = schedule.days(dates)
   trading_days = parts.map(part => count_open(store_days, dates, part.dates))
