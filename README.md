@@ -137,13 +137,17 @@ Comparing:
   such a day and the store traded on both.
 - A day with no partner has the right reason.
 
+A spread or a comparison that you're given stays right, whatever a listed holiday does after its
+`through`.
+
 `Calendar.new`, `locate`, `year`, `spread` and `compare` always end, and never panic, so long as
 memory lasts.
 
 The proofs go by definitions that are worth reading: [calendar_rules.stet](src/calendar_rules.stet),
 [comparison_rules.stet](src/comparison_rules.stet), and the spec functions in
-[holidays.stet](src/holidays.stet), [schedule.stet](src/schedule.stet) and
-[spreading.stet](src/spreading.stet). They take the standard library's dates and decimals as right.
+[holidays.stet](src/holidays.stet), [schedule.stet](src/schedule.stet),
+[spreading.stet](src/spreading.stet) and [unknown_days.stet](src/unknown_days.stet). They take the
+standard library's dates and decimals as right.
 
 Only tested:
 - That the formulas for Easter and Orthodox Easter give the churches' dates. Each is compared with

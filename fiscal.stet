@@ -12,6 +12,7 @@ import ./src/holidays
 import ./src/matching
 import ./src/schedule
 import ./src/spreading
+import ./src/unknown_days { may_turn_out_as }
 import ./src/year_end
 
 pub type Span = days.Span
@@ -73,6 +74,17 @@ pub fn spread(amount: Money, dates: Span, fiscal_calendar: Calendar, store: Sche
     }
   }
 
+  // It stays right, whatever the listed holidays do once their lists have run out.
+  claim if succeeds {
+    every actual: Schedule {
+      if may_turn_out_as(store, actual) { result.counts_trading_days(dates, actual) }
+    }
+  } by {
+    if may_turn_out_as(store, actual) {
+      unknown_days.spread_stays_right(result, dates, fiscal_calendar.rules, store, actual)
+    }
+  }
+
   spreading.spread(amount, dates, fiscal_calendar, store)
 }
 
@@ -100,6 +112,19 @@ pub fn compare(
   claim if succeeds { uses_no_day_twice(result) }
   claim if succeeds {
     every day in result { terms.is_fair(day) and terms.is_right(day) }
+  }
+
+  // It stays right, whatever the listed holidays do once their lists have run out.
+  claim if succeeds {
+    every actual: Schedule {
+      every day in result {
+        if may_turn_out_as(store, actual) { Terms { ..terms, schedule: actual }.is_right(day) }
+      }
+    }
+  } by {
+    if may_turn_out_as(store, actual) {
+      unknown_days.comparison_stays_right(day, terms, Terms { ..terms, schedule: actual })
+    }
   }
 
   comparison.compare(year, fiscal_calendar, store, alignment)

@@ -161,4 +161,4 @@ internal spec fn Terms.taker_of(self, earlier: Int) -> Int? {
 }
 
 // More steps than a search can take, since it never comes to a day twice.
-spec fn Terms.step_limit(self) -> Int { 546 + @last - @first + 1 }
+internal spec fn Terms.step_limit(self) -> Int { 546 + @last - @first + 1 }
