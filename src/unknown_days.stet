@@ -43,8 +43,6 @@ proof fn counts_agree(planned: Schedule, actual: Schedule, dates: Span, last: In
 
   prove every day in dates.first.day_number()..=last {
     actual.trades_on(day) == planned.trades_on(day)
-  } by {
-    days_agree(planned, actual, day, last)
   }
 }
 
@@ -62,11 +60,6 @@ pub proof fn spread_stays_right(
   claim answer.counts_trading_days(dates, actual)
 
   counts_agree(planned, actual, dates, dates.last.day_number())
-  prove every piece in answer.pieces {
-    actual.trading_days_in(piece.part.dates) == planned.trading_days_in(piece.part.dates)
-  } by {
-    counts_agree(planned, actual, piece.part.dates, dates.last.day_number())
-  }
 }
 
 // Whether two comparisons' terms only differ in what happens after the year.
@@ -132,8 +125,6 @@ pub proof fn comparison_stays_right(day: ComparedDay, a: Terms, b: Terms) {
 
   prove every earlier: Int {
     a.is_last_time(earlier, today) == b.is_last_time(earlier, today)
-  } by {
-    last_times_agree(a, b, earlier, today)
   }
 
   free_days_agree(a, b, today, a.step_limit())
