@@ -65,8 +65,7 @@ test "a holiday at the year end meets last year's, whichever fiscal year that wa
 
 // The outcome on the second of a listed holiday's two dates.
 fn listed_outcome(earlier: Str, later: Str) -> Text {
-  fair = ended_holiday("Fair", [date(earlier), date(later)])
-  outcome_on(later, Schedule { holidays: [fair] })
+  outcome_on(later, Schedule { holidays: [sale("Fair", earlier, later)] })
 }
 
 // Fiscal 2023 starts on 2023-01-29, and fiscal 2024 on 2024-02-04.
@@ -88,6 +87,37 @@ test listed_outcome {
   "2024-02-04", "2025-01-19" => "holiday 2024-02-04"
   "2023-01-28", "2024-02-17" => "holiday 2023-01-28"
   "2023-01-28", "2024-02-18" => "no_holiday_last_year"
+}
+
+// The outcome of the day whose usual partner is 2023-06-10, when that day's sale moves to `moved`.
+fn swap_outcome(moved: Str, alignment: Alignment) -> Text {
+  schedule = Schedule { holidays: [sale("Sale", "2023-06-10", moved)] }
+  expect outcome_on(moved, schedule, alignment: alignment) == "holiday 2023-06-10"
+  today = if alignment == :restated { "2024-06-08" } else { "2024-06-15" }
+  outcome_on(today, schedule, alignment: alignment)
+}
+
+fn sale(name: holidays.Name, earlier: Str, later: Str) -> Holiday {
+  ended_holiday(name, [date(earlier), date(later)])
+}
+
+test swap_outcome {
+  "2024-07-06", :restated  => "swap 2023-07-08"
+  "2024-07-07", :restated  => "holiday_last_year"
+  "2024-05-11", :restated  => "swap 2023-05-13"
+  "2024-05-10", :restated  => "holiday_last_year"
+  "2024-07-13", :same_week => "swap 2023-07-08"
+  "2024-07-14", :same_week => "holiday_last_year"
+  "2024-05-18", :same_week => "swap 2023-05-13"
+  "2024-05-17", :same_week => "holiday_last_year"
+}
+
+test "only the day that a swap ends on has to be near" {
+  there_and_back = [sale("A", "2023-06-10", "2024-09-07"), sale("B", "2023-09-09", "2024-06-15")]
+  expect outcome_on("2024-06-08", Schedule { holidays: there_and_back }) == "swap 2023-06-17"
+
+  three_weeks_each = [sale("A", "2023-06-10", "2024-06-29"), sale("B", "2023-07-01", "2024-07-20")]
+  expect outcome_on("2024-06-08", Schedule { holidays: three_weeks_each }) == "holiday_last_year"
 }
 
 test "two holidays that shared a day last year don't both get it" {

@@ -163,10 +163,11 @@ test "compare prints every reason, and a holiday's name can't run as a formula" 
   })
 }
 
-// Writes base.json, which has the example's calendar, these holidays and no closures.
-fn write_base(holidays: Str) {
+// Writes base.json, which has the example's calendar with these holidays and closures.
+fn write_base(holidays: Str, closures: Str = "") {
   calendar_fields = example_setup.cut_text(`"holidays"`).0
-  write_file("base.json", calendar_fields + `"holidays": [` + holidays + "]}")
+  store_fields = `"holidays": [` + holidays + `], "closures": [` + closures + "]}"
+  write_file("base.json", calendar_fields + store_fields)
 }
 
 // A listed holiday as JSON. `rule` is its rule's other members, and `more` is the holiday's.
@@ -231,6 +232,15 @@ test "an amount that outlasts a closed holiday's list refuses the whole file" wi
         "rates,2025,2,2025-03-02,2025-03-27,26,trading_days,2600.00",
       ]
     )
+  })
+}
+
+test "a sale that moves from October to June keeps its match, but leaves no swap" with scenarios {
+  with_tool(() => {
+    closures = each("", `{"first": "2020-06-22", "last": "2020-06-22"}`)
+    write_base(listed("Sale", `"dates": ["2020-10-13", "2021-06-21"]`), closures)
+    expect unusual_rows("compare base.json 2021")
+      == ["2021-06-21,5,21,Sale,2020-10-13,holiday,", "2021-10-12,9,37,,,none,holiday_last_year"]
   })
 }
 
