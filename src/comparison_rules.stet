@@ -47,7 +47,8 @@ pub spec fn uses_no_day_twice(days: [ComparedDay]) -> Bool {
 }
 
 // No pair may mislead, however it was chosen. The store traded on both days, they're the same
-// holiday or else both ordinary, and the partner is from last year.
+// holiday or else both ordinary, and the partner is from last year. An ordinary day's is within
+// four weeks of its usual one.
 pub spec fn Terms.is_fair(self, day: ComparedDay) -> Bool {
   opaque
 
@@ -60,7 +61,7 @@ pub spec fn Terms.is_fair(self, day: ComparedDay) -> Bool {
     and (if how == :holiday {
       @is_from_last_year(earlier, today)
     } else {
-      @last_years_first <= earlier < @first
+      @last_years_first <= earlier < @first and -7 * 4 <= earlier - (today - @gap) <= 7 * 4
     })
     and (how != :weekday or (today - earlier) is 364 | 371)
 }
