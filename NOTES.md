@@ -6,7 +6,6 @@ The spec is silent on these. Each has the answer that the program gives today.
 - **What happens to an amount whose dates have no trading day,** such as rent during a refit? It still has to be booked, so it's spread by calendar days, and its pieces say so.
 - **What is week 53 compared with?** Last year has no such week, so its ordinary days get no partner. That's always the year's last week, even if `extra_week_period` lengthens an earlier period. The alternative is to leave out that period's added week.
 - **Which weeks line up in the year after a 53-week year?** Those that are 364 days apart, so week 1 meets week 2, as in the NRF's restated calendar. Matching by week number is an option.
-- **What about a day whose usual partner was a holiday?** It takes the day that the holiday left free, even if that's another weekday, and the pair is marked as a swap. If a listed holiday moves from October to June, that pairs an October day with a June day. The alternative is to give no partner in another season, or on another weekday.
 - **May a holiday fall back on its weekday?** No. If last year's holiday was closed or didn't take place, it gets no partner.
 - **Is "last year" always the last fiscal year?** For ordinary days it is. A holiday close to the year end also meets the same holiday 50 to 55 weeks earlier, whichever fiscal year that fell in. So in a year with two Easters, the second meets the first.
 - **What if two holidays share a day?** It counts as the one that's listed first, though either can close the store. The other isn't matched in that year or the next, even if the first has no use for the day. The alternative is to try the second holiday when the first has no match.
@@ -22,6 +21,7 @@ The spec is silent on these. Each has the answer that the program gives today.
 7. A closed day is never compared, in either year.
 8. A day is only compared with a day from last year.
 9. No comparison or spread that I'm given depends on a listed holiday's days after its `through`.
+10. An ordinary day's partner is never more than four weeks from its usual one.
 
 ## Other rules
 - Dates run from the year 0 to 9999. Any of them can be located or spread over, but a year can't be listed or compared if that needs a date outside the range. A comparison looks back 546 days.

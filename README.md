@@ -73,8 +73,8 @@ Each day on which the store trades gets a row, such as these:
 |-|-|
 | `holiday` | the same holiday |
 | `weekday` | the same weekday, 364 days earlier, or with `--align same-week` in the week with the same number |
-| `swap` | the day that a holiday left free when it took this day's usual partner |
-| `none` | missing. The reason is `closed_last_year`, `extra_week`, `no_holiday_last_year` (also if that day counted as another holiday), or `holiday_last_year` if the usual partner was a holiday that left no day free |
+| `swap` | the day that a holiday left free when it took this day's usual partner. It may be another weekday, and is at most 28 days from the usual partner, however many holidays lead there |
+| `none` | missing. The reason is `closed_last_year`, `extra_week`, `no_holiday_last_year` (also if that day counted as another holiday), or `holiday_last_year` if the usual partner was a holiday that left no day free within 28 days, whether or not the store traded on a day further off |
 
 ## The library
 Add it to a project with `stet add PATH/TO/THIS/FOLDER shop/fiscal`. [fiscal.stet](fiscal.stet) lists
@@ -133,8 +133,8 @@ Comparing:
   in the last fiscal year and within 546 days, or else 50 to 55 weeks earlier. It always is, if the
   store traded on both days and both count as that holiday.
 - An ordinary day is paired only with an ordinary day of the last fiscal year. That's its usual
-  partner under the alignment, or its swap if that partner was a holiday. It always is, if there's
-  such a day and the store traded on both.
+  partner under the alignment, or its swap if that partner was a holiday and the swap is within 28
+  days of it. It always is, if there's such a day and the store traded on both.
 - A day with no partner has the right reason.
 
 A spread or a comparison that you're given stays right, whatever a listed holiday does after its

@@ -181,6 +181,9 @@ test "every pair is fair, and no fair pair is missed" (
       }
 
       if how == :weekday { expect partner.weekday() == day.date.weekday() }
+      if how == :swap {
+        expect time.days_between(last_dates[index + skipped_days], partner).abs() <= 28
+      }
     }
 
     if not trades_on(schedule, day.date) { continue }

@@ -103,12 +103,14 @@ internal spec fn Terms.suits_holiday(self, today: Int, outcome: Outcome<Date>) -
   }
 }
 
-// An ordinary day meets its usual partner, unless that was a holiday.
+// An ordinary day meets its usual partner, unless that was a holiday. Then it meets the day that
+// was left free, unless that's more than 28 days off.
 internal spec fn Terms.suits_ordinary_day(self, today: Int, outcome: Outcome<Date>) -> Bool {
   usual = today - @gap
   if usual >= @first { return outcome is :left_out(:extra_week) }
   if @schedule.holiday_on(usual) is none { return @offers(outcome, :weekday, usual) }
   free = @free_day(today, @step_limit()) else return outcome is :left_out(:holiday_last_year)
+  if free < usual - 28 or free > usual + 28 { return outcome is :left_out(:holiday_last_year) }
   @offers(outcome, :swap, free)
 }
 

@@ -9,6 +9,9 @@ pub const year_and_a_half = 546
 const shortest_year = 350
 const longest_year = 385
 
+// A swap that's further than this from the usual partner is in another season.
+const furthest_swap = 28
+
 pub data Window {
   days: List<StoreDay>,
   last_start: Size,   // the last fiscal year's first day
@@ -31,7 +34,7 @@ pub type Reason =
   | closed
   | closed_last_year
   | no_holiday_last_year  // this holiday didn't take place last year, or was hidden by another
-  | holiday_last_year     // the usual partner was a holiday, which left no day free
+  | holiday_last_year     // the usual partner was a holiday, which left no day free near it
   | extra_week            // last year had no matching week
 
 pub type Outcome<Day> = paired(Match, Day) | left_out(Reason)
@@ -76,19 +79,23 @@ pub fn Window.outcome(self, today: Size) -> Outcome<Size> {
     :left_out(reason) => (reason == :closed) == not @days[today].is_open
   }
 
-  // A swap is the end of the day's trail, and a trading day is only left out for the reason given.
+  // A swap is the end of the day's trail, if that's near. A trading day is only left out for the
+  // reason given.
   claim match result {
-    :paired(:swap, partner) => @trail_end(today, @days.size) == partner
+    :paired(:swap, partner) => @trail_end(today, @days.size) == partner and is_near(partner, usual)
     :paired(:holiday | :weekday, _) | :left_out(:closed) => true
     :left_out(:closed_last_year) => if holiday is none {
-      @trail_end(today, @days.size) is some(free) and not @days[free].is_open
+      @trail_end(today, @days.size) is some(free)
+        and is_near(free, usual)
+        and not @days[free].is_open
     } else {
       any earlier in 0..today { @is_match(earlier, today) and not @days[earlier].is_open }
     }
     :left_out(:no_holiday_last_year) => holiday is not none
       and every earlier in 0..today { not @is_match(earlier, today) }
-    :left_out(:holiday_last_year) =>
-      holiday is none and usual < @start and @trail_end(today, @days.size) is none
+    :left_out(:holiday_last_year) => holiday is none
+      and usual < @start
+      and not (@trail_end(today, @days.size) is some(free) and is_near(free, usual))
     :left_out(:extra_week) => holiday is none and usual >= @start
   }
 
@@ -104,11 +111,14 @@ pub fn Window.outcome(self, today: Size) -> Outcome<Size> {
   partner = today - @weekday_gap
   if partner >= @start { return :left_out(:extra_week) }
   if @days[partner].holiday is not none {
-    return @pair(:swap, @freed_day(today) else return :left_out(:holiday_last_year))
+    if @freed_day(today) is some(free) and is_near(free, partner) { return @pair(:swap, free) }
+    return :left_out(:holiday_last_year)
   }
 
   @pair(:weekday, partner)
 }
+
+fn is_near(free: Size, usual: Size) -> Bool { (free - usual).abs() <= furthest_swap }
 
 fn Window.pair(self, how: Match, partner: Size) -> Outcome<Size> {
   require partner < @days.size
