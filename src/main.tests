@@ -81,6 +81,24 @@ test "one bad amount stops them all, and its line is named" with scenarios {
   })
 }
 
+test "an amount with a third decimal place or an exponent is refused" with scenarios {
+  with_tool(() => {
+    write_base("")
+    amount = each("1.500", "100.0000", "15e-1")
+    expect spread_rows("rent,2024-02-04,2024-02-10,{amount}\n", "base.json")
+      == refused("rows.csv: amount: must be a number with at most 2 decimal places, on line 2")
+  })
+}
+
+test "an amount needn't have two decimal places" with scenarios {
+  with_tool(() => {
+    write_base("")
+    (written, booked) = each(("1.5", "1.50"), ("1500", "1500.00"), (".5", "0.50"), ("+5", "5.00"))
+    expect spread_rows("rent,2024-02-04,2024-02-10,{written}\n", "base.json").stdout.lines()[1..]
+      == ["rent,2024,1,2024-02-04,2024-02-10,7,trading_days,{booked}"]
+  })
+}
+
 test "compare lists trading days, with a partner or a reason" with scenarios {
   with_tool(() => {
     lines = run_command("compare nrf.json 2025").stdout.lines().map(line => Text(line))
