@@ -22,10 +22,11 @@ The spec is silent on these. Each has the answer that the program gives today.
 8. A day is only compared with a day from last year.
 9. No comparison or spread that I'm given depends on a listed holiday's days after its `through`.
 10. An ordinary day's partner is never more than four weeks from its usual one.
+11. An amount is booked as I wrote it, or else refused.
 
 ## Other rules
 - Dates run from the year 0 to 9999. Any of them can be located or spread over, but a year can't be listed or compared if that needs a date outside the range. A comparison looks back 546 days.
-- Amounts have at most two decimal places, and may be negative. Pieces are rounded toward zero, and the cents left over go to those that lost the most, or to the earlier of two. So a refund mirrors its charge.
+- Amounts may be negative. Pieces are rounded toward zero, and the cents left over go to those that lost the most, or to the earlier of two. So a refund mirrors its charge.
 - A period that an amount touches only on closed days gets a piece of 0.00.
 - A holiday's match is the last time that it took place, if that was last year and at most 546 days earlier. So listed dates have to be in order and more than 183 days apart. Each day of a festival is a holiday of its own, and so is each sale of two in a year.
 - Holidays need different names, and an offset is at most 365 days either way. A holiday on a weekend isn't moved to a weekday.

@@ -58,6 +58,9 @@ amount gets a row for every period that it touches:
     insurance,2024,2,2024-03-03,2024-04-06,34,trading_days,3777.78
     insurance,2024,3,2024-04-07,2024-05-04,28,trading_days,3111.11
 
+An amount may be written as `1500`, `1.5`, `.5`, `+5` or `-5`. One with more than two digits after the
+point, even zeros, or with an exponent is refused, since `1.500` may mean 1500.
+
 If the store never opens in the range, every day counts, and the basis is `calendar_days`.
 
 ### Comparing
@@ -155,7 +158,8 @@ Only tested:
   for Easter, and from March to July for Orthodox Easter.
 - Which piece gets an odd cent, and so that a refund mirrors its charge.
 - What a refusal says.
-- All that the command adds: reading the files, `--period`, printing the tables and the exit codes.
+- All that the command adds: reading the files, and so that an amount is booked as it's written,
+  `--period`, printing the tables and the exit codes.
 
 Checked at run time, when the value is made: that a span doesn't end before it starts, that holidays
 have different names that aren't blank, that listed dates are in order and more than 183 days apart,

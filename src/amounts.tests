@@ -6,7 +6,7 @@ fn booked(written: Str) -> Text? {
     return none
   }
 
-  "{rows[0].amount}"
+  "{rows[0].amount.money}"
 }
 
 // Zeros are what a reader is tempted to drop, so they come up often.

@@ -78,6 +78,9 @@ test "one bad amount stops them all, and its line is named" with scenarios {
       == refused("rows.csv: ends before it starts, on line 3")
     expect spread_rows("a,2024-01-01,2024-01-01,1.005\n")
       == refused("rows.csv: amount: must be a number with at most 2 decimal places, on line 2")
+    expect spread_rows("a,2024-01-01,2024-01-01,\n") == refused(
+      "rows.csv: amount: is empty, but must be a number with at most 2 decimal places, on line 2"
+    )
   })
 }
 

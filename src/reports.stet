@@ -56,7 +56,7 @@ fn write_pieces(setup: Setup, amounts: [Amount], add: fn([u8]) fails io.Error) {
   add("id,year,period,first,last,days,basis,amount\n")
   for row in amounts {
     id = name_cell(row.id)
-    result = spread(row.amount, row.dates(), setup.calendar, setup.schedule) catch _ {
+    result = spread(row.amount.money, row.dates(), setup.calendar, setup.schedule) catch _ {
       panic("an amount that outlasts a holiday's list was refused before the table was made")
     }
 
