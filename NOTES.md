@@ -1,15 +1,7 @@
 # Notes
 
 ## Open questions about the spec
-The spec is silent on these. Each has the answer that the program gives today.
-
-- **What happens to an amount whose dates have no trading day,** such as rent during a refit? It still has to be booked, so it's spread by calendar days, and its pieces say so.
-- **What is week 53 compared with?** Last year has no such week, so its ordinary days get no partner. That's always the year's last week, even if `extra_week_period` lengthens an earlier period. The alternative is to leave out that period's added week.
-- **Which weeks line up in the year after a 53-week year?** Those that are 364 days apart, so week 1 meets week 2, as in the NRF's restated calendar. Matching by week number is an option.
-- **May a holiday fall back on its weekday?** No. If last year's holiday was closed or didn't take place, it gets no partner.
-- **Is "last year" always the last fiscal year?** For ordinary days it is. A holiday close to the year end also meets the same holiday 50 to 55 weeks earlier, whichever fiscal year that fell in. So in a year with two Easters, the second meets the first.
-- **What if two holidays share a day?** It counts as the one that's listed first, though either can close the store. The other isn't matched in that year or the next, even if the first has no use for the day. The alternative is to try the second holiday when the first has no match.
-- **Are closures for one store or for many?** One. A chain uses one calendar, and a schedule (or a setup file) for each store.
+There are none.
 
 ## Rules that must always hold
 1. Every date belongs to exactly one fiscal week, period and year.
@@ -27,11 +19,19 @@ The spec is silent on these. Each has the answer that the program gives today.
 ## Other rules
 - Dates run from the year 0 to 9999. Any of them can be located or spread over, but a year can't be listed or compared if that needs a date outside the range. A comparison looks back 546 days.
 - Amounts may be negative. Pieces are rounded toward zero, and the cents left over go to those that lost the most, or to the earlier of two. So a refund mirrors its charge.
+- An amount whose dates have no trading day, such as rent during a refit, is spread by calendar days, and its pieces say so.
 - A period that an amount touches only on closed days gets a piece of 0.00.
+- The week without a partner is always the year's last, week 53, even if `extra_week_period` lengthens an earlier period. Its ordinary days get no partner.
+- In the year after a 53-week year, weeks that are 364 days apart line up, so week 1 meets week 2, as in the NRF's restated calendar. Matching by week number is an option.
+- A day whose usual partner was a holiday takes the day that the holiday left free, even on another weekday, if that's within 28 days of the usual partner. The pair is marked as a swap.
+- A holiday never falls back on its weekday. If last year's was closed or didn't take place, it gets no partner.
+- For an ordinary day, "last year" is the last fiscal year. A holiday also meets the same holiday 50 to 55 weeks earlier, whichever fiscal year that fell in. So in a year with two Easters, the second meets the first.
+- A day that two holidays share counts only as the one that's listed first, though either can close the store. The other isn't matched in that year or the next, even if the first has no use for the day.
 - A holiday's match is the last time that it took place, if that was last year and at most 546 days earlier. So listed dates have to be in order and more than 183 days apart. Each day of a festival is a holiday of its own, and so is each sale of two in a year.
 - Holidays need different names, and an offset is at most 365 days either way. A holiday on a weekend isn't moved to a weekday.
 - If several amounts go past a holiday's `through`, the refusal names the first in the file, and the first listed holiday that refuses that one. A malformed amount is reported before any of them.
 - A comparison is of one fiscal year. `--period` prints some of its rows, and never changes a partner.
+- Closures are for one store. A chain uses one calendar, and a schedule (or a setup file) for each store.
 - An unknown field in the setup is refused. Extra columns in the amounts file are ignored, and spaces around a cell are dropped.
 - One bad amount refuses the whole file, and nothing is printed. Otherwise rows are printed as they're made, so a long table needs no more memory than its longest amount.
 - An id or a holiday name that a spreadsheet would run as a formula is printed with a ' before it.

@@ -63,6 +63,14 @@ test "a holiday at the year end meets last year's, whichever fiscal year that wa
   expect outcome_on("2023-01-01", schedule, calendar) == "holiday 2022-01-01"
 }
 
+test "in a year with two Easters, the second meets the first" {
+  year_end = YearEnd { rule: :last, weekday: :sunday, month: 3 }
+  calendar = Calendar.new(Rules { year_end, named_for: :end, pattern: [13] })
+  schedule = Schedule { holidays: [Holiday { name: "Easter", on: :easter }] }
+  expect calendar.year(2024).dates == span("2023-03-27", "2024-03-31")
+  expect outcome_on("2024-03-31", schedule, calendar) == "holiday 2023-04-09"
+}
+
 // The outcome on the second of a listed holiday's two dates.
 fn listed_outcome(earlier: Str, later: Str) -> Text {
   outcome_on(later, Schedule { holidays: [sale("Fair", earlier, later)] })
