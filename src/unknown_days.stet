@@ -123,9 +123,5 @@ pub proof fn comparison_stays_right(day: ComparedDay, a: Terms, b: Terms) {
     days_agree(a.schedule, b.schedule, earlier, a.last)
   }
 
-  prove every earlier: Int {
-    a.is_last_time(earlier, today) == b.is_last_time(earlier, today)
-  }
-
   free_days_agree(a, b, today, a.step_limit())
 }
