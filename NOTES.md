@@ -12,9 +12,12 @@ There are none.
 6. Matching a holiday outranks matching a weekday.
 7. A closed day is never compared, in either year.
 8. A day is only compared with a day from last year.
-9. No comparison or spread that I'm given depends on a listed holiday's days after its `through`.
+9. No comparison, spread or sales report that I'm given depends on a listed holiday's days after its `through`.
 10. An ordinary day's partner is never more than four weeks from its usual one.
 11. An amount is booked as I wrote it, or else refused.
+12. In every row of a sales report, the five columns add up to `sales`, to the cent.
+13. Stores add up to the chain, and weeks to their period and year, so no sale of the year is lost or counted twice.
+14. `like_for_like` and `last_year` always cover the same pairs of days, each of one store that was open and settled on both.
 
 ## Other rules
 - Dates run from the year 0 to 9999. Any of them can be located or spread over, but a year can't be listed or compared if that needs a date outside the range. A comparison looks back 546 days.
@@ -31,7 +34,12 @@ There are none.
 - Holidays need different names, and an offset is at most 365 days either way. A holiday on a weekend isn't moved to a weekday.
 - If several amounts go past a holiday's `through`, the refusal names the first in the file, and the first listed holiday that refuses that one. A malformed amount is reported before any of them.
 - A comparison is of one fiscal year. `--period` prints some of its rows, and never changes a partner.
-- Closures are for one store. A chain uses one calendar, and a schedule (or a setup file) for each store.
-- An unknown field in the setup is refused. Extra columns in the amounts file are ignored, and spaces around a cell are dropped.
+- A chain has one calendar and one list of holidays. The setup's closures and closed weekdays shut every store, and a store's own add to them. A store is closed before it opened.
+- A store is settled from its `opened` date plus `settling_days`. Only the sales report minds that.
+- A sale counts in the first column that fits, of `closed`, `new_store`, `no_partner`, `unknown_last_year` and `like_for_like`. A day with no row is unknown, not zero.
+- Capitals matter in a store's name. The sales file can't show spaces around one, so a row finds its store without them, and two stores' names have to differ by more than that.
+- A sales report is only too large if a sum that it would print is outside -92233720368547758.08 to 92233720368547758.07. The order of the rows doesn't matter, and nor do days that it doesn't use. Growth is given however large it is.
+- A sales report's refusals come in this order: a malformed row, the first row whose store is unknown, the year, and a sum that's too large. The year is refused even if there are no stores or no sales.
+- An unknown field in the setup is refused. Extra columns in the amounts or sales file are ignored, and spaces around a cell are dropped.
 - One bad amount refuses the whole file, and nothing is printed. Otherwise rows are printed as they're made, so a long table needs no more memory than its longest amount.
-- An id or a holiday name that a spreadsheet would run as a formula is printed with a ' before it.
+- An id, a store's name or a holiday's name that a spreadsheet would run as a formula is printed with a ' before it.
