@@ -13,12 +13,14 @@ trading day with a fair day from last year.
     tmp/fiscal spread examples/nrf.json examples/amounts.csv
     tmp/fiscal compare examples/nrf.json 2025 --period 3
     tmp/fiscal compare examples/nrf.json 2024 --align same-week
+    tmp/fiscal compare examples/chain.json 2025 --store South
 
 Each prints CSV. The exit code is 1 for a mistake in the data, 2 for a wrong command line or a file
 that can't be read, and 3 if the output couldn't be written.
 
 ### The setup file
-[examples/nrf.json](examples/nrf.json) describes the 4-5-4 calendar and one store, and
+[examples/nrf.json](examples/nrf.json) describes the 4-5-4 calendar and one store,
+[examples/chain.json](examples/chain.json) the same with three stores, and
 [examples/market.json](examples/market.json) a year of 13 periods. The first three fields are required.
 
 | Field | Meaning |
@@ -30,6 +32,11 @@ that can't be read, and 3 if the output couldn't be written.
 | `holidays` | Each has a `name`, an `on` rule, and optionally an `offset` in days and `"closed": true` |
 | `closed_weekdays` | Such as `["sunday"]` |
 | `closures` | Ranges, each with a `first` and a `last` date |
+| `stores` | Each has a `name` of its own, and optionally `opened`, `closures` and `closed_weekdays` |
+
+A store is closed before its `opened` date. Its closures and closed weekdays add to the setup's own,
+and holidays are shared. With `--store NAME`, `compare` and `spread` go by that store's trading days.
+Without it they go by the setup's own.
 
 A holiday's `rule` is `fixed` (with `month` and `day`), `weekday` (with `nth` from `first` to `fourth`
 or `last`, `weekday` and `month`), `easter`, `orthodox_easter` or `listed` (with `dates`, and

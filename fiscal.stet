@@ -12,6 +12,7 @@ import ./src/holidays
 import ./src/matching
 import ./src/schedule
 import ./src/spreading
+import ./src/stores
 import ./src/unknown_days { may_turn_out_as }
 import ./src/year_end
 
@@ -44,6 +45,13 @@ pub type NthWeekday = holidays.NthWeekday
 pub type Nth = holidays.Nth
 pub type Listed = holidays.Listed
 pub type RanOut = holidays.RanOut
+
+// A Chain lists its stores, and gives the `schedule_of` each.
+pub type Chain = stores.Chain
+pub type Store = stores.Store
+pub type Stores = stores.Stores
+pub type StoreName = stores.Name
+pub type NoSuchStore = stores.NoSuchStore
 
 pub type Money = spreading.Money
 pub type Spread = spreading.Spread

@@ -13,17 +13,24 @@ import ./setup { Setup }
 type Command =
   | calendar(setup: cli.File, year: Int)  // list the periods of a fiscal year
   | locate(setup: cli.File, dates: Dates)  // find the fiscal year, period and week of each date
-  | spread(setup: cli.File, amounts: cli.File)  // spread a CSV file's amounts over their periods
+  | spread(setup: cli.File, amounts: cli.File, SpreadOptions)  // spread amounts over their periods
   | compare(setup: cli.File, year: Int, CompareOptions)  // pair trading days with last year's
 
 Command is cli.Cli
 
+data SpreadOptions {
+  store: Text?,  // go by this store's trading days
+}
+
+SpreadOptions is cli.Cli { store as "--store NAME" }
+
 data CompareOptions {
+  store: Text?,                  // go by this store's trading days
   period: Int?,                  // print only this period
   align: Alignment = :restated,  // which weeks match after a 53-week year
 }
 
-CompareOptions is cli.Cli { align as "--align" }
+CompareOptions is cli.Cli { store as "--store NAME", align as "--align" }
 
 type Dates = List<Date> where it.size > 0
 
@@ -43,19 +50,20 @@ fn read_amounts(file: cli.File) -> List<Amount> {
   amounts.parse(text) catch e { fail BadFile { name: file.text(), reason: "{e}" } }
 }
 
-fn spread_table(take setup: Setup, file: cli.File) -> Table {
+fn spread_table(take setup: Setup, file: cli.File, options: SpreadOptions) -> Table {
+  schedule = setup.schedule(options.store)
   rows = read_amounts(file)
   for row in rows {
-    setup.schedule.check_trading_days_through(row.last) catch e {
+    schedule.check_trading_days_through(row.last) catch e {
       fail BadFile { name: file.text(), reason: "can't spread {row.id}: {e}" }
     }
   }
 
-  :pieces(setup, rows)
+  :pieces(setup.calendar, schedule, rows)
 }
 
 fn comparison_table(setup: Setup, year: Int, options: CompareOptions) -> Table {
-  var days = compare(year, setup.calendar, setup.schedule, options.align)
+  var days = compare(year, setup.calendar, setup.schedule(options.store), options.align)
   if options.period is some(period) {
     days.retain(day => setup.calendar.locate(day.date).period == period)
     if days.is_empty() { fail calendar.Problem.no_such_period(period) }
@@ -69,7 +77,7 @@ fn prepare(command: Command) -> Table {
   match command {
     :calendar(file, year) => :periods(read_setup(file).calendar.year(year))
     :locate(file, dates) => :positions(read_setup(file).calendar, dates)
-    :spread(file, amounts_file) => spread_table(read_setup(file), amounts_file)
+    :spread(file, amounts_file, options) => spread_table(read_setup(file), amounts_file, options)
     :compare(file, year, options) => comparison_table(read_setup(file), year, options)
   }
 }

@@ -2,13 +2,18 @@
 import server/scenarios { CommandResult, run_command, start_command, write_file }
 
 const example_setup: Str = embed "../examples/nrf.json"
+const chain_setup: Str = embed "../examples/chain.json"
 const example_amounts: Str = embed "../examples/amounts.csv"
 
 fn with_tool(scene: fn()) {
   scenarios.run(
     main,
     autostart: false,
-    files: [("nrf.json", example_setup), ("amounts.csv", example_amounts)],
+    files: [
+      ("nrf.json", example_setup),
+      ("chain.json", chain_setup),
+      ("amounts.csv", example_amounts),
+    ],
     scene,
   )
 }
@@ -286,6 +291,60 @@ test "a mistake in the setup is named" with scenarios {
     expect run_with_setup("[4, 5, 4]", `[4], "extra_week": 1`) == refused(
       "bad.json: line 4: the name at column 19 isn't allowed here. Did you mean extra_week_period?"
     )
+  })
+}
+
+test "compare goes by a store's trading days" with scenarios {
+  with_tool(() => {
+    south = run_command("compare chain.json 2025 --store South").stdout
+    expect south.lines().size == 1 + 310
+    expect south.lines()[1..3]
+      == ["2025-02-03,1,1,,2024-02-05,weekday,", "2025-02-04,1,1,,,none,closed_last_year"]
+
+    west = run_command("compare chain.json 2025 --store West").stdout
+    expect west.lines().has("2025-03-02,2,5,,,none,closed_last_year")
+    expect west.lines().has("2025-03-03,2,5,,2024-03-04,weekday,")
+  })
+}
+
+test "spread goes by a store's trading days" with scenarios {
+  with_tool(() => {
+    write_file("rent.csv", "id,first,last,amount\nrent,2024-02-25,2024-03-09,1200\n")
+    expect run_command("spread chain.json rent.csv --store West").stdout.lines()[1..] == [
+      "rent,2024,1,2024-02-25,2024-03-02,0,trading_days,0.00",
+      "rent,2024,2,2024-03-03,2024-03-09,6,trading_days,1200.00",
+    ]
+  })
+}
+
+test "without --store, the stores make no difference" with scenarios {
+  with_tool(() => {
+    expect run_command("compare chain.json 2025") == run_command("compare nrf.json 2025")
+    expect run_command("spread chain.json amounts.csv")
+      == run_command("spread nrf.json amounts.csv")
+  })
+}
+
+test "a store that isn't in the setup is refused" with scenarios {
+  with_tool(() => {
+    command =
+      each("compare chain.json 2025", "spread chain.json amounts.csv", "compare nrf.json 2025")
+    expect run_command("{command} --store East") == refused(`there's no store called "East"`)
+  })
+}
+
+// Runs a command on the chain's setup with one change.
+fn run_with_chain(part: Str, replacement: Str) -> CommandResult {
+  write_file("bad.json", chain_setup.replace(part, replacement))
+  run_command("calendar bad.json 2024")
+}
+
+test "a mistake in the stores is named" with scenarios {
+  with_tool(() => {
+    expect run_with_chain("South", "North")
+      == refused(`bad.json: "stores": two stores have the same name`)
+    expect run_with_chain("South", " ") == refused(`bad.json: "stores[1].name": can't be blank`)
+    expect run_with_chain("opened", "opens").exit_code == 1
   })
 }
 

@@ -5,14 +5,14 @@ import time { Date }
 import ./amounts { Amount }
 import ./calendar { Calendar, FiscalYear }
 import ./comparison { ComparedDay }
-import ./setup { Setup }
+import ./schedule { Schedule }
 import ./spreading { spread }
 
 // What a command prints. Its input has all been accepted, so only the output can still fail.
 pub type Table =
   | periods(FiscalYear)
   | positions(Calendar, List<Date>)
-  | pieces(Setup, List<Amount>)
+  | pieces(Calendar, Schedule, List<Amount>)
   | pairs(Calendar, List<ComparedDay>)
 
 // Hands over each row as it's made, since a small file of long amounts can have millions.
@@ -20,7 +20,7 @@ pub fn Table.write(self, add: fn([u8]) fails io.Error) fails io.Error {
   match self {
     :periods(year) => write_periods(year, add)
     :positions(calendar, dates) => write_positions(calendar, dates, add)
-    :pieces(setup, amounts) => write_pieces(setup, amounts, add)
+    :pieces(calendar, schedule, amounts) => write_pieces(calendar, schedule, amounts, add)
     :pairs(calendar, days) => write_pairs(calendar, days, add)
   }
 }
@@ -52,11 +52,16 @@ fn write_positions(calendar: Calendar, dates: [Date], add: fn([u8]) fails io.Err
   }
 }
 
-fn write_pieces(setup: Setup, amounts: [Amount], add: fn([u8]) fails io.Error) {
+fn write_pieces(
+  calendar: Calendar,
+  schedule: Schedule,
+  amounts: [Amount],
+  add: fn([u8]) fails io.Error,
+) {
   add("id,year,period,first,last,days,basis,amount\n")
   for row in amounts {
     id = name_cell(row.id)
-    result = spread(row.amount.money, row.dates(), setup.calendar, setup.schedule) catch _ {
+    result = spread(row.amount.money, row.dates(), calendar, schedule) catch _ {
       panic("an amount that outlasts a holiday's list was refused before the table was made")
     }
 

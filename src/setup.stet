@@ -1,9 +1,10 @@
-// The setup file, in which a business describes its calendar and a store's schedule as JSON.
+// The setup file, in which a business describes its calendar and its stores as JSON.
 import json { Json }
 import ./calendar { Calendar }
 import ./calendar_rules { Naming, Rules, Weeks }
 import ./days { Span, Weekday }
 import ./schedule { Holidays, Schedule }
+import ./stores { Chain, Stores }
 import ./year_end { YearEnd }
 
 data SetupFile is Json {
@@ -14,9 +15,10 @@ data SetupFile is Json {
   holidays: Holidays = [],
   closed_weekdays: List<Weekday> = [],
   closures: List<Span> = [],
+  stores: Stores = [],
 }
 
-pub data Setup { calendar: Calendar, schedule: Schedule }
+pub data Setup { calendar: Calendar, chain: Chain }
 
 pub fn Setup.parse(source: [u8]) -> Setup {
   // A misspelled name is refused, since skipping it would quietly give a different calendar.
@@ -28,10 +30,19 @@ pub fn Setup.parse(source: [u8]) -> Setup {
       pattern: file.pattern,
       extra_week_period: file.extra_week_period,
     }),
-    schedule: Schedule {
-      holidays: file.holidays,
-      closed_weekdays: file.closed_weekdays,
-      closures: file.closures,
+    chain: Chain {
+      schedule: Schedule {
+        holidays: file.holidays,
+        closed_weekdays: file.closed_weekdays,
+        closures: file.closures,
+      },
+      stores: file.stores,
     },
   }
+}
+
+// The schedule of the store with this name, or with no name the one that they all share.
+pub fn Setup.schedule(self, store: Text?) -> Schedule {
+  name = store else return @chain.schedule
+  @chain.schedule_of(@chain.store(name))
 }

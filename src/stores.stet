@@ -1,0 +1,54 @@
+// A chain's stores, and when each of them trades.
+import json { Json }
+import time { Date }
+import ./days { Span, Weekday }
+import ./schedule { Schedule }
+
+pub data Chain {
+  schedule: Schedule = Schedule {},  // what all of the stores share
+  stores: Stores = [],
+}
+
+// A store's closed weekdays and closures add to the chain's.
+pub data Store is Json {
+  name: Name,
+  opened: Date? = none,  // it's closed before this day
+  closed_weekdays: List<Weekday> = [],
+  closures: List<Span> = [],
+}
+
+pub type Name = Text where not it.is_blank(), "can't be blank"
+pub type Stores = List<Store> where have_own_names(it), "two stores have the same name"
+
+// A CSV file's cells lose the spaces around them, so names have to differ by more than those.
+fn have_own_names(stores: [Store]) -> Bool {
+  Set.of(stores.map(store => Text(store.name.trim()))).size == stores.size
+}
+
+pub data NoSuchStore { name: Text }
+
+NoSuchStore is Shown {
+  fn text(self) -> Text { "there's no store called \"{@name}\"" }
+}
+
+pub fn Chain.store(self, name: Str) -> Store fails NoSuchStore {
+  @stores.first_where(store => store.name == name) else fail NoSuchStore { name }
+}
+
+// The schedule to give `spread` or `compare`, so that they go by one store's trading days.
+pub fn Chain.schedule_of(self, store: Store) -> Schedule {
+  var closures = @schedule.closures + store.closures
+  if store.days_before_opening() is some(span) { closures.push(span) }
+
+  Schedule {
+    holidays: @schedule.holidays,
+    closed_weekdays: @schedule.closed_weekdays + store.closed_weekdays,
+    closures,
+  }
+}
+
+const earliest_day = -719_528  // January 1 of the year 0
+
+fn Store.days_before_opening(self) -> Span? {
+  Span.of_days(earliest_day, (try @opened).day_number() - 1)
+}
