@@ -16,6 +16,8 @@ import ./src/stores
 import ./src/unknown_days { may_turn_out_as }
 import ./src/year_end
 
+pub type SettlingDays = stores.SettlingDays
+
 pub type Span = days.Span
 pub type Weekday = days.Weekday
 

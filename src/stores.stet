@@ -7,6 +7,7 @@ import ./schedule { Schedule }
 pub data Chain {
   schedule: Schedule = Schedule {},  // what all of the stores share
   stores: Stores = [],
+  settling_days: SettlingDays = 0,  // how long a new store's sales aren't typical
 }
 
 // A store's closed weekdays and closures add to the chain's.
@@ -18,6 +19,7 @@ pub data Store is Json {
 }
 
 pub type Name = Text where not it.is_blank(), "can't be blank"
+pub type SettlingDays = Int where 0 <= it <= 3650
 pub type Stores = List<Store> where have_own_names(it), "two stores have the same name"
 
 // A CSV file's cells lose the spaces around them, so names have to differ by more than those.
@@ -45,6 +47,11 @@ pub fn Chain.schedule_of(self, store: Store) -> Schedule {
     closed_weekdays: @schedule.closed_weekdays + store.closed_weekdays,
     closures,
   }
+}
+
+internal fn Store.is_settled(self, day: Int, settling_days: SettlingDays) -> Bool {
+  opened = @opened else return true
+  day >= opened.day_number() + settling_days
 }
 
 const earliest_day = -719_528  // January 1 of the year 0
