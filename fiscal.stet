@@ -1,5 +1,6 @@
-// A retail fiscal calendar: years of whole weeks, amounts spread over their periods, and a fair
-// day from last year for each trading day. This is all that other programs see of the library.
+// A retail fiscal calendar: years of whole weeks, amounts spread over their periods, a fair day
+// from last year for each trading day, and a chain's like-for-like sales. This is all that other
+// programs see of the library.
 
 pub module
 
@@ -8,15 +9,16 @@ import ./src/calendar_rules
 import ./src/comparison
 import ./src/comparison_rules { Terms, uses_no_day_twice }
 import ./src/days
+import ./src/figures
 import ./src/holidays
+import ./src/ledger
 import ./src/matching
+import ./src/sales
 import ./src/schedule
 import ./src/spreading
 import ./src/stores
 import ./src/unknown_days { may_turn_out_as }
 import ./src/year_end
-
-pub type SettlingDays = stores.SettlingDays
 
 pub type Span = days.Span
 pub type Weekday = days.Weekday
@@ -53,6 +55,7 @@ pub type Chain = stores.Chain
 pub type Store = stores.Store
 pub type Stores = stores.Stores
 pub type StoreName = stores.Name
+pub type SettlingDays = stores.SettlingDays
 pub type NoSuchStore = stores.NoSuchStore
 
 pub type Money = spreading.Money
@@ -138,4 +141,27 @@ pub fn compare(
   }
 
   comparison.compare(year, fiscal_calendar, store, alignment)
+}
+
+pub type Sale = ledger.Sale
+pub type Grouping = sales.Grouping
+pub type Section = sales.Section
+pub type StoreFigures = sales.StoreFigures
+pub type Figures = figures.Figures
+pub type Column = figures.Column
+pub type Percent = figures.Percent
+pub type TooLarge = ledger.TooLarge
+
+// Reports a fiscal year's like-for-like sales, with a section for each week or period, or one for
+// the year. It fails if a sale's store isn't in the chain, if `compare` refuses the year, or if one
+// of the report's sums is too large to be Money.
+pub fn sales_report(
+  year: Int,
+  fiscal_calendar: Calendar,
+  chain: Chain,
+  sold: [Sale],
+  by: Grouping = :period,
+  alignment: Alignment = :restated,
+) -> List<Section> fails NoSuchStore | Problem | RanOut | TooLarge {
+  sales.report(year, fiscal_calendar, chain, sold, by, alignment)
 }

@@ -40,3 +40,18 @@ test "a caller can handle a list that has run out, and is told the first that ma
     through: samples.date("2025-03-02"),
   }
 }
+
+test "a chain's sales can be reported by the public names alone" {
+  chain = Chain { stores: [Store { name: "North", closed_weekdays: [:sunday] }] }
+  sold = [
+    Sale { store: "North", date: samples.date("2025-02-03"), amount: 110 },
+    Sale { store: "North", date: samples.date("2024-02-05"), amount: 100 },
+  ]
+
+  whole_year = sales_report(2025, samples.nrf(), chain, sold, :year)[0]
+  expect whole_year.chain?.growth() == Percent { hundredths: 1000 }
+  expect sales_report(2025, samples.nrf(), Chain {}, sold) fails NoSuchStore { name: "North" }
+
+  north = chain.schedule_of(chain.store("North"))
+  expect compare(2025, samples.nrf(), north)[0].outcome == :left_out(:closed)
+}
