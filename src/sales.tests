@@ -1,5 +1,10 @@
+import random
+import time { Date }
+import ./comparison { ComparedDay }
+import ./days { Weekday }
+import ./figures { Column }
 import ./holidays { Holiday, Listed, RanOut }
-import ./samples { date, nrf, span }
+import ./samples { AnyCalendar, AnySchedule, NearDay, NearSpan, date, nrf, span, trades_on }
 import ./schedule { Schedule }
 import ./spreading { Money }
 import ./stores { Store }
@@ -61,4 +66,131 @@ test "the chain's sum can be too large when no store's is" {
     store: none,
     dates: span("2025-02-02", "2025-03-01"),
   }
+}
+
+data AnyStore { opened: NearDay?, closed_weekday: Weekday?, closure: NearSpan }
+
+fn AnyStore.build(self, name: Name) -> Store {
+  Store {
+    name,
+    opened: @opened.map(start => NearSpan { start, extra_days: 0 }.build().first),
+    closed_weekdays: if @closed_weekday is some(weekday) { [weekday] } else { [] },
+    closures: [@closure.build()],
+  }
+}
+
+// Sales that are generated freely would seldom be on each other's partners, so this fills three
+// years, with some days missing and some there twice.
+fn random_sales(chain: Chain, year: FiscalYear, seed: u64) -> List<Sale> {
+  var rng = random.new(seed), sold = List<Sale>()
+  for store in chain.stores {
+    for day in year.dates.first.day_number() - 600..year.dates.last.day_number() + 30 {
+      for _ in 0..rng.below(3) {
+        amount = Money.units(rng.below(1000) - 100)
+        sold.push(Sale { store: store.name, date: Date.from_day_number(day), amount })
+      }
+    }
+  }
+
+  rng.shuffle(edit sold)
+  sold
+}
+
+// A slow model, from the ticket's words, that takes one sale at a time. It returns the cents in
+// each column, by the section's number and the store's name, which is empty for the chain.
+fn model(
+  year: Int,
+  calendar: Calendar,
+  chain: Chain,
+  sold: [Sale],
+  by: Grouping,
+  alignment: Alignment,
+) -> Map<(Int, Text, Column), Int> {
+  var cents = Map<(Int, Text, Column), Int>()
+  for store in chain.stores {
+    compared = compare(year, calendar, chain.schedule_of(store), alignment)
+    own = sold.filter(one => one.store == store.name)
+    var seen = Set<Date>()
+    for one in own {
+      at = calendar.locate(one.date)
+      if at.year != year { continue }
+
+      partner = partner_of(compared[7 * (at.week - 1) + at.day_of_week - 1])
+      last_year = own.filter(other => other.date == partner).map(other => other.amount.units)
+      column = model_column(chain, store, one.date, partner, not last_year.is_empty())
+      number = [at.week, at.period, at.year][Int(by)]
+      is_first_of_its_day = seen.add(one.date)
+      for name in [Text(store.name), ""] {
+        for any_column in Column.all { _ = cents.get_or_insert((number, name, any_column), 0) }
+        cents[(number, name, :sales)] += one.amount.units
+        cents[(number, name, column)] += one.amount.units
+        if column == :like_for_like and is_first_of_its_day {
+          cents[(number, name, :last_year)] += last_year.sum()
+        }
+      }
+    }
+  }
+
+  cents
+}
+
+fn partner_of(day: ComparedDay) -> Date? {
+  if day.outcome is :paired(_, partner) { partner } else { none }
+}
+
+fn model_column(
+  chain: Chain,
+  store: Store,
+  day: Date,
+  partner: Date?,
+  is_partner_known: Bool,
+) -> Column {
+  own = Schedule { closed_weekdays: store.closed_weekdays, closures: store.closures }
+  if not trades_on(chain.schedule, day) or not trades_on(own, day) { return :closed }
+  if store.opened is some(opened) {
+    if day < opened { return :closed }
+    year_ago = partner else day.plus_days(-364) else panic("in range")
+    if time.days_between(opened, year_ago) < chain.settling_days { return :new_store }
+  }
+
+  if partner is none {
+    :no_partner
+  } else if is_partner_known {
+    :like_for_like
+  } else {
+    :unknown_last_year
+  }
+}
+
+type NearYear = Int where 2023 <= it <= 2025
+
+test "a report agrees with counting one sale at a time" (
+  any_calendar: AnyCalendar,
+  any_schedule: AnySchedule,
+  north: AnyStore,
+  south: AnyStore,
+  settling_days: u8,
+  year: NearYear,
+  alignment: Alignment,
+  by: Grouping,
+  seed: u64,
+) {
+  calendar = any_calendar.build()
+  chain = Chain {
+    schedule: any_schedule.build(),
+    stores: [north.build("North"), south.build("South")],
+    settling_days: Int(settling_days),
+  }
+
+  sold = random_sales(chain, calendar.year(year), seed)
+  var cents = Map<(Int, Text, Column), Int>()
+  for part in report(year, calendar, chain, sold, by, alignment) {
+    rows = part.stores.map(store => (Text(store.name), store.figures)) + [(Text(""), part.chain)]
+    for (name, known) in rows {
+      row = known else continue
+      for column in Column.all { cents[(part.number, name, column)] = row.get(column).units }
+    }
+  }
+
+  expect cents == model(year, calendar, chain, sold, by, alignment)
 }
