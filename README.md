@@ -1,8 +1,8 @@
 # Retail fiscal calendar
 
 A Stet library, with a small command, for fiscal years that are made of whole weeks. It builds the
-calendar with its occasional 53rd week, spreads amounts over periods by trading days, and pairs each
-trading day with a fair day from last year.
+calendar with its occasional 53rd week, spreads amounts over periods by trading days, pairs each
+trading day with a fair day from last year, and reports a chain's like-for-like sales.
 
 ## The command
 
@@ -14,6 +14,7 @@ trading day with a fair day from last year.
     tmp/fiscal compare examples/nrf.json 2025 --period 3
     tmp/fiscal compare examples/nrf.json 2024 --align same-week
     tmp/fiscal compare examples/chain.json 2025 --store South
+    tmp/fiscal sales examples/chain.json 2025 examples/sales.csv --by week
 
 Each prints CSV. The exit code is 1 for a mistake in the data, 2 for a wrong command line or a file
 that can't be read, and 3 if the output couldn't be written.
@@ -33,6 +34,7 @@ that can't be read, and 3 if the output couldn't be written.
 | `closed_weekdays` | Such as `["sunday"]` |
 | `closures` | Ranges, each with a `first` and a `last` date |
 | `stores` | Each has a `name` of its own, and optionally `opened`, `closures` and `closed_weekdays` |
+| `settling_days` | How long after `opened` a store is settled, from 0 to 3650. It's 0 unless you say, and only `sales` minds it |
 
 A store is closed before its `opened` date. Its closures and closed weekdays add to the setup's own,
 and holidays are shared. With `--store NAME`, `compare` and `spread` go by that store's trading days.
@@ -47,7 +49,8 @@ doesn't move it, and it can't be before the last listed date. A holiday that has
 `"through": "9999-12-31"`. Left out, it's the last listed date, plus the offset, plus 349 days, since
 a yearly holiday can return in 50 weeks. An empty list with no `through` never runs out.
 
-- `compare` refuses a fiscal year that ends after any holiday's `through`, also with `--period`.
+- `compare` refuses a fiscal year that ends after any holiday's `through`, also with `--period`. So
+  does `sales`.
 - `spread` refuses the whole file if an amount ends after the `through` of a holiday that's marked
   closed.
 - The refusal names the first such holiday. Add its dates, or set `through`.
@@ -86,10 +89,46 @@ Each day on which the store trades gets a row, such as these:
 | `swap` | the day that a holiday left free when it took this day's usual partner. It may be another weekday, and is at most 28 days from the usual partner, however many holidays lead there |
 | `none` | missing. The reason is `closed_last_year`, `extra_week`, `no_holiday_last_year` (also if that day counted as another holiday), or `holiday_last_year` if the usual partner was a holiday that left no day free within 28 days, whether or not the store traded on a day further off |
 
+### Like-for-like sales
+`sales SETUP YEAR SALES [--by week|period|year] [--align restated|same-week]` reads a file with the
+columns `store,date,amount`, whose amounts are written as for `spread`. Its rows come in any order,
+from any years, and those for the same store and date add up. A day with no row is unknown, while
+one with 0.00 is known.
+
+Each period (or week, or the year) has a row for each store with a known day in it, in the setup's
+order, and then one for the whole chain:
+
+    period,store,sales,closed,new_store,no_partner,unknown_last_year,like_for_like,last_year,growth
+    1,North,170.00,0.00,0.00,0.00,60.00,110.00,100.00,10.00
+    1,South,387.00,7.00,0.00,50.00,0.00,330.00,400.00,-17.50
+    1,,557.00,7.00,0.00,50.00,60.00,440.00,500.00,-12.00
+
+A store's days have the partners that `compare --store` gives. Every sale of the fiscal year counts
+in `sales`, and in the first of these that fits:
+
+| Column | When |
+|-|-|
+| `closed` | The store doesn't trade that day |
+| `new_store` | It wasn't yet settled on the day's partner or, if there's none, 364 days earlier |
+| `no_partner` | The day has no partner |
+| `unknown_last_year` | The store has no row for the partner |
+| `like_for_like` | All the rest. Only then do the partner's sales count in `last_year`, in the same row |
+
+So a report in midyear compares just the days so far. `growth` is `like_for_like` less `last_year`, as
+a percentage of `last_year`, with halves rounded away from zero. It's empty if `last_year` is zero or
+less.
+
+Nothing is printed if any row is bad or names a store that isn't in the setup, if `compare` refuses
+the year, or if a sum is too large to give exactly.
+
 ## The library
 Add it to a project with `stet add PATH/TO/THIS/FOLDER shop/fiscal`. [fiscal.stet](fiscal.stet) lists
 what it offers, and [examples/demo.stet](examples/demo.stet) is a longer example. `spread` and
 `compare` fail with a `RanOut` if a holiday's list has run out.
+
+A `Chain` lists its stores, and `chain.schedule_of(store)` is the schedule to give those two.
+`sales_report` returns a `Section` for every week or period, whose figures are none where no day is
+known. It can also fail with `NoSuchStore` or `TooLarge`.
 
 ```stet
 import shop/fiscal { Calendar, Holiday, Rules, Schedule, YearEnd }

@@ -25,6 +25,7 @@
   ],
   "closed_weekdays": [],
   "closures": [{ "first": "2024-08-01", "last": "2024-08-07" }],
+  "settling_days": 28,
   "stores": [
     { "name": "North" },
     {

@@ -6,8 +6,12 @@ import time { Date }
 import ./amounts { Amount }
 import ./calendar
 import ./comparison { Alignment, compare }
+import ./ledger { Sale }
 import ./reports { Table }
+import ./sales { Grouping }
+import ./sales_file
 import ./setup { Setup }
+import ./stores { Chain }
 
 // Works with a retail fiscal calendar. SETUP is a JSON file that describes it. The output is CSV.
 type Command =
@@ -15,6 +19,7 @@ type Command =
   | locate(setup: cli.File, dates: Dates)  // find the fiscal year, period and week of each date
   | spread(setup: cli.File, amounts: cli.File, SpreadOptions)  // spread amounts over their periods
   | compare(setup: cli.File, year: Int, CompareOptions)  // pair trading days with last year's
+  | sales(setup: cli.File, year: Int, sales: cli.File, SalesOptions)  // report like-for-like sales
 
 Command is cli.Cli
 
@@ -32,6 +37,13 @@ data CompareOptions {
 
 CompareOptions is cli.Cli { store as "--store NAME", align as "--align" }
 
+data SalesOptions {
+  by: Grouping = :period,        // what each row covers
+  align: Alignment = :restated,  // which weeks match after a 53-week year
+}
+
+SalesOptions is cli.Cli { by as "--by", align as "--align" }
+
 type Dates = List<Date> where it.size > 0
 
 data BadFile { name: Text, reason: Text }
@@ -48,6 +60,11 @@ fn read_setup(file: cli.File) -> Setup {
 fn read_amounts(file: cli.File) -> List<Amount> {
   text = io.read_text(file.path())
   amounts.parse(text) catch e { fail BadFile { name: file.text(), reason: "{e}" } }
+}
+
+fn read_sales(file: cli.File, chain: Chain) -> List<Sale> {
+  text = io.read_text(file.path())
+  sales_file.parse(text, chain) catch e { fail BadFile { name: file.text(), reason: "{e}" } }
 }
 
 fn spread_table(take setup: Setup, file: cli.File, options: SpreadOptions) -> Table {
@@ -72,6 +89,12 @@ fn comparison_table(setup: Setup, year: Int, options: CompareOptions) -> Table {
   :pairs(setup.calendar, days)
 }
 
+fn sales_table(setup: Setup, year: Int, file: cli.File, options: SalesOptions) -> Table {
+  sold = read_sales(file, setup.chain)
+  sections = sales.report(year, setup.calendar, setup.chain, sold, options.by, options.align)
+  :sales(options.by, sections)
+}
+
 // Reads and checks all of the input, so that a command that's refused has printed nothing.
 fn prepare(command: Command) -> Table {
   match command {
@@ -79,6 +102,8 @@ fn prepare(command: Command) -> Table {
     :locate(file, dates) => :positions(read_setup(file).calendar, dates)
     :spread(file, amounts_file, options) => spread_table(read_setup(file), amounts_file, options)
     :compare(file, year, options) => comparison_table(read_setup(file), year, options)
+    :sales(file, year, sold_file, options) =>
+      sales_table(read_setup(file), year, sold_file, options)
   }
 }
 

@@ -5,6 +5,8 @@ import time { Date }
 import ./amounts { Amount }
 import ./calendar { Calendar, FiscalYear }
 import ./comparison { ComparedDay }
+import ./figures { Column, Figures }
+import ./sales { Grouping, Section }
 import ./schedule { Schedule }
 import ./spreading { spread }
 
@@ -14,6 +16,7 @@ pub type Table =
   | positions(Calendar, List<Date>)
   | pieces(Calendar, Schedule, List<Amount>)
   | pairs(Calendar, List<ComparedDay>)
+  | sales(Grouping, List<Section>)
 
 // Hands over each row as it's made, since a small file of long amounts can have millions.
 pub fn Table.write(self, add: fn([u8]) fails io.Error) fails io.Error {
@@ -22,6 +25,7 @@ pub fn Table.write(self, add: fn([u8]) fails io.Error) fails io.Error {
     :positions(calendar, dates) => write_positions(calendar, dates, add)
     :pieces(calendar, schedule, amounts) => write_pieces(calendar, schedule, amounts, add)
     :pairs(calendar, days) => write_pairs(calendar, days, add)
+    :sales(by, sections) => write_sales(by, sections, add)
   }
 }
 
@@ -86,4 +90,22 @@ fn write_pairs(calendar: Calendar, days: [ComparedDay], add: fn([u8]) fails io.E
     at = calendar.locate(day.date)
     add("{day.date},{at.period},{at.week},{name_cell(day.holiday else "")},{outcome}\n")
   }
+}
+
+// Has no row where no day is known, since zeros would say that nothing was sold.
+fn write_sales(by: Grouping, sections: [Section], add: fn([u8]) fails io.Error) {
+  add("{by},store,{Column.all.map(column => column.name).join(",")},growth\n")
+  for section in sections {
+    for store in section.stores {
+      if store.figures is some(known) { add(sales_row(section.number, store.name, known)) }
+    }
+
+    if section.chain is some(known) { add(sales_row(section.number, "", known)) }
+  }
+}
+
+fn sales_row(number: Int, store: Str, row: Figures) -> Text {
+  sums = Column.all.map(column => row.get(column).text()).join(",")
+  growth = row.growth().map(percent => "{percent}") else ""
+  "{number},{name_cell(store)},{sums},{growth}\n"
 }

@@ -4,7 +4,7 @@ import ./calendar { Calendar }
 import ./calendar_rules { Naming, Rules, Weeks }
 import ./days { Span, Weekday }
 import ./schedule { Holidays, Schedule }
-import ./stores { Chain, Stores }
+import ./stores { Chain, SettlingDays, Stores }
 import ./year_end { YearEnd }
 
 data SetupFile is Json {
@@ -16,6 +16,7 @@ data SetupFile is Json {
   closed_weekdays: List<Weekday> = [],
   closures: List<Span> = [],
   stores: Stores = [],
+  settling_days: SettlingDays = 0,
 }
 
 pub data Setup { calendar: Calendar, chain: Chain }
@@ -37,6 +38,7 @@ pub fn Setup.parse(source: [u8]) -> Setup {
         closures: file.closures,
       },
       stores: file.stores,
+      settling_days: file.settling_days,
     },
   }
 }

@@ -19,6 +19,9 @@ expect_line insurance,2024,2,2024-03-03,2024-04-06,34,trading_days,3777.78
 "$PROGRAM" compare "$examples/nrf.json" 2025 --period 3 > out
 expect_line '2025-04-18,3,11,Good Friday,2024-03-29,holiday,'
 
+"$PROGRAM" sales "$examples/chain.json" 2025 "$examples/sales.csv" > out
+expect_line 1,,557.00,7.00,0.00,50.00,60.00,440.00,500.00,-12.00
+
 code=0
 "$PROGRAM" calendar missing.json 2023 2> out || code=$?
 [ "$code" = 2 ]
