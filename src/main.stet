@@ -15,9 +15,10 @@ import ./stores { Chain }
 
 // Works with a retail fiscal calendar. SETUP is a JSON file that describes it. The output is CSV.
 type Command =
-  | calendar(setup: cli.File, year: Int)  // list the periods of a fiscal year
+  | calendar(setup: cli.File, year: Int)   // list the periods of a fiscal year
   | locate(setup: cli.File, dates: Dates)  // find the fiscal year, period and week of each date
-  | spread(setup: cli.File, amounts: cli.File, SpreadOptions)  // spread amounts over their periods
+  // spread a CSV file's amounts over their periods
+  | spread(setup: cli.File, amounts: cli.File, SpreadOptions)
   | compare(setup: cli.File, year: Int, CompareOptions)  // pair trading days with last year's
   | sales(setup: cli.File, year: Int, sales: cli.File, SalesOptions)  // report like-for-like sales
 
