@@ -22,8 +22,16 @@ pub data Figures {
   last_year: Money,  // what was sold on the partners of the days in `like_for_like`
 }
 
+// Whether Money can hold this many cents.
+pub spec fn fits(cents: Int) -> Bool { -(1 << 63) <= cents < 1 << 63 }
+
 // Returns none if a sum is too large to be Money.
 internal fn Figures.of(cents_in: fn(Column) -> i128) -> Figures? {
+  claim (result is not none) == every column: Column { fits(cents_in(column)) }
+  claim if result is some(sums) {
+    every column: Column { sums.get(column).units == cents_in(column) }
+  }
+
   Figures {
     sales: try money(cents_in(:sales)),
     closed: try money(cents_in(:closed)),
@@ -59,6 +67,16 @@ Percent is Shown {
 // How far `like_for_like` is above `last_year`, with halves rounded away from zero. It's none if
 // `last_year` is zero or less.
 pub fn Figures.growth(self) -> Percent? {
+  spec base = @last_year.units
+  spec exact = 100 * 100 * (@like_for_like.units - base)  // the hundredths, times `base`
+
+  claim never panics
+  claim (result is none) == (base <= 0)
+  claim if result is some(percent) {
+    twice_the_error = 2 * (percent.hundredths * base - exact)
+    if exact >= 0 { -base < twice_the_error <= base } else { -base <= twice_the_error < base }
+  }
+
   if @last_year <= 0 { return none }
 
   gain = i128(@like_for_like.units) - @last_year.units

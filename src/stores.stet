@@ -34,11 +34,28 @@ NoSuchStore is Shown {
 }
 
 pub fn Chain.store(self, name: Str) -> Store fails NoSuchStore {
+  claim succeeds == @stores.any(store => store.name == name)
+  claim if succeeds { result.name == name and @stores.has(result) }
+
   @stores.first_where(store => store.name == name) else fail NoSuchStore { name }
+}
+
+// A store trades when the chain does, unless it hasn't opened yet or is closed itself.
+pub spec fn Chain.trades_on(self, store: Store, day: Int) -> Bool {
+  @schedule.trades_on(day)
+    and (if store.opened is some(opened) { opened.day_number() <= day })
+    and not store.closed_weekdays.has(days.weekday_of(day))
+    and not store.closures.any(
+      closure => closure.first.day_number() <= day <= closure.last.day_number()
+    )
 }
 
 // The schedule to give `spread` or `compare`, so that they go by one store's trading days.
 pub fn Chain.schedule_of(self, store: Store) -> Schedule {
+  claim never panics
+  claim result.holidays == @schedule.holidays
+  claim every day: Int { result.trades_on(day) == @trades_on(store, day) }
+
   var closures = @schedule.closures + store.closures
   if store.days_before_opening() is some(span) { closures.push(span) }
 
