@@ -49,6 +49,8 @@ pub fn Span.date_at(self, index: Size) -> Date {
   Date.from_day_number(@first.day_number() + index)
 }
 
+internal fn Span.has(self, date: Date) -> Bool { @first <= date <= @last }
+
 pub fn Span.covers(self, other: Span) -> Bool {
   @first.day_number() <= other.first.day_number() and other.last.day_number() <= @last.day_number()
 }
