@@ -14,6 +14,7 @@ import ./src/holidays
 import ./src/ledger
 import ./src/matching
 import ./src/sales
+import ./src/sales_rules { Request }
 import ./src/schedule
 import ./src/spreading
 import ./src/stores
@@ -163,5 +164,19 @@ pub fn sales_report(
   by: Grouping = :period,
   alignment: Alignment = :restated,
 ) -> List<Section> fails NoSuchStore | Problem | RanOut | TooLarge {
+  spec request = Request { year, calendar: fiscal_calendar, chain, sales: sold, alignment }
+
+  claim never panics
+  claim terminates
+  claim (fails NoSuchStore(_)) == not request.knows_every_store()
+  claim if succeeds { request.is_answered(by, result) }
+
+  // If its stores and its year are good, it's only refused for a sum of its own that's too large.
+  claim if fails and request.knows_every_store() and request.can_be_compared() {
+    fails TooLarge(e)
+      and request.is_too_large(e.dates)
+      and any i: Int { request.is_section(by, i, e.dates) }
+  }
+
   sales.report(year, fiscal_calendar, chain, sold, by, alignment)
 }

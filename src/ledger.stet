@@ -167,6 +167,7 @@ TooLarge is Shown {
 // Returns none if none of the dates is known.
 internal fn Ledger.figures(self, dates: Span) -> Figures? fails TooLarge {
   claim never panics
+  claim if fails TooLarge(e) { e.dates == dates }
   claim every books: Books {
     if @follows(books) {
       if succeeds { books.is_reported(dates, result) } else { books.is_too_large(dates) }

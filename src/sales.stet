@@ -2,8 +2,9 @@
 import ./calendar { Calendar, FiscalYear }
 import ./comparison { Alignment, compare }
 import ./days { Span }
-import ./figures { Figures }
+import ./figures { Column, Figures, fits }
 import ./ledger { Ledger, Sale, TooLarge }
+import ./sales_rules { Books, Request, cents_in }
 import ./stores { Chain, Name, NoSuchStore }
 
 pub type Grouping = week | period | year
@@ -27,6 +28,18 @@ pub fn report(
   by: Grouping = :period,
   alignment: Alignment = :restated,
 ) -> List<Section> {
+  spec request = Request { year, calendar, chain, sales, alignment }
+
+  claim never panics
+  claim terminates
+  claim (fails NoSuchStore(_)) == not request.knows_every_store()
+  claim if succeeds { request.is_answered(by, result) }
+  claim if fails and request.knows_every_store() and request.can_be_compared() {
+    fails TooLarge(e)
+      and request.is_too_large(e.dates)
+      and any i: Int { request.is_section(by, i, e.dates) }
+  }
+
   names = Set.of(chain.stores.map(store => Text(store.name)))
   if sales.first_where(sale => not names.has(sale.store)) is some(stray) {
     fail NoSuchStore { name: stray.store }
@@ -35,13 +48,58 @@ pub fn report(
   // A year that can't be compared is refused even if the chain has no stores.
   _ = compare(year, calendar, chain.schedule, alignment)
 
-  sales_by_store = sales.group_by(sale => sale.store)
-  ledgers = chain.stores.map(store => {
-    compared = compare(year, calendar, chain.schedule_of(store), alignment)
-    Ledger.new(store, chain.settling_days, compared, sales_by_store.get(store.name) else [])
-  })
+  ledgers = store_ledgers(year, calendar, chain, sales, alignment)
+  parts = divide(calendar.year(year), by)
+  prove parts.size == request.section_count(by)
+  prove every i, part in parts {
+    part.0 == (if by == :year { year } else { i + 1 }) and request.is_section(by, i, part.1)
+  }
 
-  divide(calendar.year(year), by).map(((number, dates)) => section(number, dates, ledgers))
+  var sections = List<Section>()
+  for done, (number, dates) in parts {
+    invariant sections.size == done
+    invariant every i in 0..done {
+      sections[i].number == parts[i].0
+        and sections[i].dates == parts[i].1
+        and request.has_its_rows(sections[i])
+    }
+
+    prove request.is_section(by, done, dates)
+    sections.push(section(number, dates, ledgers))
+  }
+
+  sections
+}
+
+fn store_ledgers(
+  year: Int,
+  calendar: Calendar,
+  chain: Chain,
+  sales: [Sale],
+  alignment: Alignment,
+) -> List<Ledger> {
+  spec request = Request { year, calendar, chain, sales, alignment }
+
+  claim never panics
+  claim terminates
+  claim if request.can_be_compared() { succeeds and follow(result, request) }
+
+  sales_by_store = sales.group_by(sale => sale.store)
+  var ledgers = List<Ledger>()
+  for done, store in chain.stores {
+    invariant ledgers.size == done
+    invariant every i in 0..done { ledgers[i].follows(request.books(chain.stores[i])) }
+
+    compared = compare(year, calendar, chain.schedule_of(store), alignment)
+    own_sales = sales_by_store.get(store.name) else []
+    prove compared == request.comparison(store)
+    prove own_sales == sales.filter(sale => sale.store == store.name)
+    prove request.books(store)
+      == Books { store, settling_days: chain.settling_days, days: compared, sales: own_sales }
+    ledgers.push(Ledger.new(store, chain.settling_days, compared, own_sales))
+  }
+
+  ledgers
 }
 
 // Returns each section's number and dates.
@@ -56,15 +114,73 @@ fn divide(year: FiscalYear, by: Grouping) -> List<(Int, Span)> {
   }
 }
 
+spec fn follow(ledgers: [Ledger], request: Request) -> Bool {
+  ledgers.size == request.chain.stores.size
+    and every i, store in request.chain.stores { ledgers[i].follows(request.books(store)) }
+}
+
 fn section(number: Int, dates: Span, ledgers: [Ledger]) -> Section {
+  claim never panics
+  claim if succeeds { result.number == number and result.dates == dates }
+  claim every request: Request {
+    if follow(ledgers, request) {
+      if succeeds {
+        request.has_its_rows(result)
+      } else {
+        fails TooLarge(e) and e.dates == dates and request.is_too_large(dates)
+      }
+    }
+  }
+
   rows = ledgers.map(store => StoreFigures { name: store.store, figures: store.figures(dates) })
+  prove every request: Request {
+    every column: Column {
+      if follow(ledgers, request) {
+        rows.sum(row => cents_in(row.figures, column)) == request.chain_total(dates, column)
+      }
+    }
+  } by {
+    if follow(ledgers, request) {
+      prove rows.map(row => cents_in(row.figures, column))
+        == request.chain.stores.map(store => request.books(store).total(dates, column))
+    }
+  }
+
   Section { number, dates, stores: rows, chain: chain_figures(rows, dates) }
 }
 
 fn chain_figures(rows: [StoreFigures], dates: Span) -> Figures? fails TooLarge {
-  known = rows.filter_map(row => row.figures)
-  if known.is_empty() { return none }
+  claim never panics
+  claim if succeeds {
+    (result is not none) == rows.any(row => row.figures is not none)
+  }
 
-  Figures.of(column => known.sum(store => i128(store.get(column).units)))
-    else fail TooLarge { store: none, dates }
+  claim if succeeds {
+    every column: Column {
+      cents_in(result, column) == rows.sum(row => cents_in(row.figures, column))
+    }
+  }
+
+  claim if fails TooLarge(e) {
+    e.dates == dates
+      and any column: Column { not fits(rows.sum(row => cents_in(row.figures, column))) }
+  }
+
+  if rows.all(row => row.figures is none) { return none }
+  Figures.of(column => chain_cents(rows, column)) else fail TooLarge { store: none, dates }
+}
+
+fn chain_cents(rows: [StoreFigures], column: Column) -> i128 {
+  claim never panics
+  claim result == rows.sum(row => cents_in(row.figures, column))
+
+  var cents: i128 = 0
+  for done, row in rows {
+    invariant cents == rows[..done].sum(other => cents_in(other.figures, column))
+    invariant -done * (1 << 63) <= cents <= done * (1 << 63)
+
+    if row.figures is some(known) { cents += known.get(column).units }
+  }
+
+  cents
 }

@@ -1,10 +1,12 @@
 // What a sales report has to give, in terms of a store's sales and its comparison. The report's
 // claims are stated in these words, so they mustn't share its code or constants.
 import time { Date }
-import ./comparison { ComparedDay }
+import ./calendar { Calendar }
+import ./comparison { Alignment, ComparedDay, compare }
 import ./days { Span }
 import ./figures { Column, Figures, fits }
 import ./ledger { Sale }
+import ./sales { Grouping, Section }
 import ./stores { Chain, Store }
 
 // All that one store's rows depend on.
@@ -13,15 +15,6 @@ pub spec data Books {
   settling_days: Int,
   days: [ComparedDay],  // its comparison of the year
   sales: [Sale],        // its own, from any years
-}
-
-pub spec fn Books.of(store: Store, chain: Chain, days: [ComparedDay], sales: [Sale]) -> Books {
-  Books {
-    store,
-    settling_days: chain.settling_days,
-    days,
-    sales: sales.filter(sale => sale.store == store.name),
-  }
 }
 
 pub spec fn is_in(date: Date, dates: Span) -> Bool {
@@ -87,4 +80,106 @@ pub spec fn Books.is_reported(self, dates: Span, row: Figures?) -> Bool {
 
 pub spec fn Books.is_too_large(self, dates: Span) -> Bool {
   any column: Column { not fits(@total(dates, column)) }
+}
+
+// What a report is asked for.
+pub spec data Request {
+  year: Int,
+  calendar: Calendar,
+  chain: Chain,
+  sales: [Sale],
+  alignment: Alignment,
+}
+
+pub spec fn Request.books(self, store: Store) -> Books {
+  opaque
+
+  Books {
+    store,
+    settling_days: @chain.settling_days,
+    days: @comparison(store),
+    sales: @sales.filter(sale => sale.store == store.name),
+  }
+}
+
+// What `compare` gives for a store, or no days if it refuses the year.
+pub spec fn Request.comparison(self, store: Store) -> [ComparedDay] {
+  opaque
+
+  if not (0 <= @year <= 9999) { return [] }
+  compare(@year, @calendar, @chain.schedule_of(store), @alignment) catch _ { [] }
+}
+
+pub spec fn Request.knows_every_store(self) -> Bool {
+  every sale in @sales { @chain.stores.any(store => store.name == sale.store) }
+}
+
+pub spec fn Request.can_be_compared(self) -> Bool {
+  @calendar.rules.has_dates(@year, 546)
+    and @chain.schedule.knows_holidays_through(@calendar.rules.last_day(@year))
+}
+
+pub spec fn Request.section_count(self, by: Grouping) -> Int {
+  require @can_be_compared()
+
+  match by {
+    :week => if @calendar.rules.has_extra_week(@year) { 53 } else { 52 }
+    :period => @calendar.rules.period_count()
+    :year => 1
+  }
+}
+
+// The last day of the first `count` sections.
+pub spec fn Request.section_end(self, by: Grouping, count: Int) -> Int {
+  require @can_be_compared()
+
+  match by {
+    :week => @calendar.rules.first_day(@year) + 7 * count - 1
+    :period => @calendar.rules.period_end(@year, count)
+    :year => @calendar.rules.last_day(if count == 0 { @year - 1 } else { @year })
+  }
+}
+
+// Whether these are the dates of the section at an index.
+pub spec fn Request.is_section(self, by: Grouping, index: Int, dates: Span) -> Bool {
+  @can_be_compared()
+    and 0 <= index < @section_count(by)
+    and dates.first.day_number() == @section_end(by, index) + 1
+    and dates.last.day_number() == @section_end(by, index + 1)
+}
+
+// The report has each section in order, and each has the right figures for every store.
+pub spec fn Request.is_answered(self, by: Grouping, report: [Section]) -> Bool {
+  @can_be_compared() and report.size == @section_count(by) and every i, section in report {
+    section.number == (if by == :year { @year } else { i + 1 })
+      and @is_section(by, i, section.dates)
+      and @has_its_rows(section)
+  }
+}
+
+pub spec fn Request.has_its_rows(self, section: Section) -> Bool {
+  section.stores.size == @chain.stores.size
+    and (every i, store in @chain.stores {
+      section.stores[i].name == store.name
+        and @books(store).is_reported(section.dates, section.stores[i].figures)
+    })
+    and stores_add_up(section)
+}
+
+// The chain has a row if any store does, and each column is the sum of theirs.
+pub spec fn stores_add_up(section: Section) -> Bool {
+  (section.chain is not none) == section.stores.any(row => row.figures is not none)
+    and every column: Column {
+      cents_in(section.chain, column) == section.stores.sum(row => cents_in(row.figures, column))
+    }
+}
+
+pub spec fn Request.chain_total(self, dates: Span, column: Column) -> Int {
+  @chain.stores.sum(store => @books(store).total(dates, column))
+}
+
+// Whether a store or the chain has a sum for these dates that Money can't hold.
+pub spec fn Request.is_too_large(self, dates: Span) -> Bool {
+  (any store in @chain.stores { @books(store).is_too_large(dates) })
+    or any column: Column { not fits(@chain_total(dates, column)) }
 }

@@ -53,6 +53,7 @@ pub spec fn Chain.trades_on(self, store: Store, day: Int) -> Bool {
 // The schedule to give `spread` or `compare`, so that they go by one store's trading days.
 pub fn Chain.schedule_of(self, store: Store) -> Schedule {
   claim never panics
+  claim terminates
   claim result.holidays == @schedule.holidays
   claim every day: Int { result.trades_on(day) == @trades_on(store, day) }
 
