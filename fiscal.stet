@@ -15,6 +15,7 @@ import ./src/ledger
 import ./src/matching
 import ./src/sales
 import ./src/sales_rules { Request }
+import ./src/sales_totals { counts_each_sale_once }
 import ./src/schedule
 import ./src/spreading
 import ./src/stores
@@ -170,6 +171,12 @@ pub fn sales_report(
   claim terminates
   claim (fails NoSuchStore(_)) == not request.knows_every_store()
   claim if succeeds { request.is_answered(by, result) }
+
+  claim if succeeds {
+    every i, section in result { counts_each_sale_once(section, sold) }
+  } by {
+    sales_totals.each_sale_counts_once(request, by, i, section)
+  }
 
   // If its stores and its year are good, it's only refused for a sum of its own that's too large.
   claim if fails and request.knows_every_store() and request.can_be_compared() {

@@ -148,6 +148,19 @@ pub proof fn periods_fill_the_year(calendar: Calendar, year: Year, earlier: Size
   claim calendar.period_start(year, earlier) < calendar.period_start(year, later)
 }
 
+// A period ends with one of its year's weeks, and the last period with the last week.
+pub proof fn period_is_whole_weeks(calendar: Calendar, year: Int, period: Int) {
+  spec rules = calendar.rules
+
+  require calendar_rules.is_year(year), 0 <= period <= rules.period_count()
+
+  claim rules.last_day(year - 1) <= rules.period_end(year, period) <= rules.last_day(year)
+  claim (rules.period_end(year, period) - rules.last_day(year - 1)) % 7 == 0
+  claim if period == rules.period_count() { rules.period_end(year, period) == rules.last_day(year) }
+
+  periods_follow_the_rules(calendar, year + calendar.name_lag(), period)
+}
+
 // With `locate`, this shows that a day is in exactly one year, period and week.
 pub proof fn no_day_has_two_positions(calendar: Calendar, day: Int, a: Position, b: Position) {
   claim if a.is_of(day, calendar.rules) and b.is_of(day, calendar.rules) { a == b }

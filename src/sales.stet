@@ -83,16 +83,21 @@ fn store_ledgers(
   claim never panics
   claim terminates
   claim if request.can_be_compared() { succeeds and follow(result, request) }
+  claim if succeeds {
+    every store in chain.stores { request.is_compared(store) }
+  }
 
   sales_by_store = sales.group_by(sale => sale.store)
   var ledgers = List<Ledger>()
   for done, store in chain.stores {
     invariant ledgers.size == done
+    invariant every i in 0..done { request.is_compared(chain.stores[i]) }
     invariant every i in 0..done { ledgers[i].follows(request.books(chain.stores[i])) }
 
     compared = compare(year, calendar, chain.schedule_of(store), alignment)
     own_sales = sales_by_store.get(store.name) else []
     prove compared == request.comparison(store)
+    prove request.is_compared(store)
     prove own_sales == sales.filter(sale => sale.store == store.name)
     prove request.books(store)
       == Books { store, settling_days: chain.settling_days, days: compared, sales: own_sales }

@@ -119,6 +119,23 @@ pub spec fn Request.can_be_compared(self) -> Bool {
     and @chain.schedule.knows_holidays_through(@calendar.rules.last_day(@year))
 }
 
+// The store's comparison has each day of the year, and it traded on both days of every pair.
+pub spec fn Request.is_compared(self, store: Store) -> Bool {
+  opaque
+
+  days = @comparison(store)
+  @can_be_compared()
+    and days.size == @calendar.rules.last_day(@year) - @calendar.rules.first_day(@year) + 1
+    and every i, day in days {
+      day.date.day_number() == @calendar.rules.first_day(@year) + i
+        and if day.outcome is :paired(_, partner) {
+          partner.day_number() < day.date.day_number()
+            and @chain.trades_on(store, day.date.day_number())
+            and @chain.trades_on(store, partner.day_number())
+        }
+    }
+}
+
 pub spec fn Request.section_count(self, by: Grouping) -> Int {
   require @can_be_compared()
 
@@ -150,11 +167,14 @@ pub spec fn Request.is_section(self, by: Grouping, index: Int, dates: Span) -> B
 
 // The report has each section in order, and each has the right figures for every store.
 pub spec fn Request.is_answered(self, by: Grouping, report: [Section]) -> Bool {
-  @can_be_compared() and report.size == @section_count(by) and every i, section in report {
-    section.number == (if by == :year { @year } else { i + 1 })
-      and @is_section(by, i, section.dates)
-      and @has_its_rows(section)
-  }
+  @can_be_compared()
+    and (every store in @chain.stores { @is_compared(store) })
+    and report.size == @section_count(by)
+    and every i, section in report {
+      section.number == (if by == :year { @year } else { i + 1 })
+        and @is_section(by, i, section.dates)
+        and @has_its_rows(section)
+    }
 }
 
 pub spec fn Request.has_its_rows(self, section: Section) -> Bool {
