@@ -15,7 +15,7 @@ import ./src/ledger
 import ./src/matching
 import ./src/sales
 import ./src/sales_rules { Request }
-import ./src/sales_totals { counts_each_sale_once }
+import ./src/sales_totals { compares_like_with_like, counts_each_sale_once }
 import ./src/schedule
 import ./src/spreading
 import ./src/stores
@@ -176,6 +176,16 @@ pub fn sales_report(
     every i, section in result { counts_each_sale_once(section, sold) }
   } by {
     sales_totals.each_sale_counts_once(request, by, i, section)
+  }
+
+  claim if succeeds {
+    every section in result {
+      every i, store in chain.stores {
+        compares_like_with_like(request, store, section.dates, section.stores[i].figures)
+      }
+    }
+  } by {
+    sales_totals.pairs_are_fair(request, store, section.dates, section.stores[i].figures)
   }
 
   // If its stores and its year are good, it's only refused for a sum of its own that's too large.

@@ -1,5 +1,6 @@
 // Shows that a report loses no sale, counts none twice and compares like with like. What must hold
 // is stated here in terms of the sales themselves, and not by the rule that chooses a column.
+import time { Date }
 import ./calendar
 import ./calendar_rules
 import ./comparison { ComparedDay }
@@ -201,4 +202,80 @@ pub proof fn each_sale_counts_once(request: Request, by: Grouping, index: Int, s
   prove section.stores.map(row => cents_in(row.figures, :sales))
     == stores.map(store => sold_in(request.books(store).sales, dates))
   prove cents_in(section.chain, :sales) == sold_in(request.sales, dates)
+}
+
+// Whether the store was open and settled on a date, and its sales are known.
+spec fn can_count(request: Request, store: Store, date: Date) -> Bool {
+  request.chain.trades_on(store, date.day_number())
+    and request.books(store).is_settled(date.day_number())
+    and request.books(store).is_known(date)
+}
+
+// The store's days in the dates, each with its partner, where both can count.
+pub spec fn fair_pairs(request: Request, store: Store, dates: Span) -> [ComparedDay] {
+  request.comparison(store).filter(day => is_fair_pair(request, store, dates, day))
+}
+
+spec fn is_fair_pair(request: Request, store: Store, dates: Span, day: ComparedDay) -> Bool {
+  is_in(day.date, dates)
+    and day.outcome is :paired(_, partner)
+    and can_count(request, store, day.date)
+    and can_count(request, store, partner)
+}
+
+spec fn sold_on_partner(books: Books, day: ComparedDay) -> Int {
+  if day.outcome is :paired(_, partner) { books.sold_on(partner) } else { 0 }
+}
+
+// A store's `like_for_like` and `last_year` are the two sides of the same pairs of days.
+pub spec fn compares_like_with_like(
+  request: Request,
+  store: Store,
+  dates: Span,
+  row: Figures?,
+) -> Bool {
+  books = request.books(store)
+  pairs = fair_pairs(request, store, dates)
+  cents_in(row, :like_for_like) == pairs.sum(day => books.sold_on(day.date))
+    and cents_in(row, :last_year) == pairs.sum(day => sold_on_partner(books, day))
+}
+
+pub proof fn pairs_are_fair(request: Request, store: Store, dates: Span, row: Figures?) {
+  spec books = request.books(store)
+
+  require request.is_compared(store), books.is_reported(dates, row)
+
+  claim compares_like_with_like(request, store, dates, row)
+
+  prove books.days == request.comparison(store)
+  prove every day in books.days {
+    is_fair_pair(request, store, dates, day)
+      == (is_in(day.date, dates)
+        and books.is_known(day.date)
+        and books.column_of(day) == :like_for_like)
+  }
+
+  filter_sum(
+    books.days,
+    day => is_fair_pair(request, store, dates, day),
+    day => books.sold_on(day.date),
+  )
+  filter_sum(
+    books.days,
+    day => is_fair_pair(request, store, dates, day),
+    day => sold_on_partner(books, day),
+  )
+  prove books.total(dates, :like_for_like)
+    == books.days.sum(day => if is_fair_pair(request, store, dates, day) {
+      books.sold_on(day.date)
+    } else {
+      0
+    })
+
+  prove books.total(dates, :last_year)
+    == books.days.sum(day => if is_fair_pair(request, store, dates, day) {
+      sold_on_partner(books, day)
+    } else {
+      0
+    })
 }
