@@ -1,6 +1,15 @@
 test "each sum goes in its own column" {
   figures = Figures.of(column => Int(column)) else panic("they're small")
   expect Column.all.map(column => figures.get(column).units) == [0, 1, 2, 3, 4, 5, 6]
+  expect figures == Figures {
+    sales: 0,
+    closed: 0.01,
+    new_store: 0.02,
+    no_partner: 0.03,
+    unknown_last_year: 0.04,
+    like_for_like: 0.05,
+    last_year: 0.06,
+  }
 }
 
 test "a sum in any column has to fit in Money" {
