@@ -163,6 +163,8 @@ The calendar:
 Trading days:
 - The store trades on every day but those in a closure, on a closed weekday or on a holiday that's
   marked closed. A day counts as the first listed holiday that falls on it.
+- One of a chain's stores has the chain's holidays. It trades on just the chain's trading days that
+  aren't before it opened, in one of its own closures or on one of its own closed weekdays.
 - A holiday falls on just the dates that its rule and offset give. For the two Easters, that means
   the dates from the program's own formulas (see below).
 
@@ -189,12 +191,27 @@ Comparing:
 A spread or a comparison that you're given stays right, whatever a listed holiday does after its
 `through`.
 
-`Calendar.new`, `locate`, `year`, `spread` and `compare` always end, and never panic, so long as
-memory lasts.
+Like-for-like sales:
+- A report is refused if, and only if, a sale's store isn't in the chain, `compare` refuses the year,
+  or one of the report's own sums is too large.
+- It has each week or period in order, or the year. A store has figures for one just if a day in it
+  is known, and the chain just if a store does.
+- Each column is what the rules above give, by the partners that `compare` gives that store.
+- No sale is lost or counted twice. A row's `sales` is all that its store, or the chain, sold on its
+  dates, and its five columns add up to that. In every column, stores add up to the chain, and weeks
+  to their period and year.
+- A store's `like_for_like` and `last_year` are the two sides of the same pairs of days. Those are
+  all of its pairs for which it was open, settled and known on both days.
+- Growth is to the nearest hundredth of a percent, with halves away from zero. There's none just if
+  `last_year` is zero or less.
+
+`Calendar.new`, `locate`, `year`, `spread`, `compare` and `sales_report` always end, and never panic,
+so long as memory lasts.
 
 The proofs go by definitions that are worth reading: [calendar_rules.stet](src/calendar_rules.stet),
-[comparison_rules.stet](src/comparison_rules.stet), and the spec functions in
-[holidays.stet](src/holidays.stet), [schedule.stet](src/schedule.stet),
+[comparison_rules.stet](src/comparison_rules.stet), [sales_rules.stet](src/sales_rules.stet), and the
+spec functions in [holidays.stet](src/holidays.stet), [schedule.stet](src/schedule.stet),
+[stores.stet](src/stores.stet), [sales_totals.stet](src/sales_totals.stet),
 [spreading.stet](src/spreading.stet) and [unknown_days.stet](src/unknown_days.stet). They take the
 standard library's dates and decimals as right.
 
@@ -203,11 +220,11 @@ Only tested:
   another formula for every year. All that's proved is that it's a Sunday, from March 22 to April 25
   for Easter, and from March to July for Orthodox Easter.
 - Which piece gets an odd cent, and so that a refund mirrors its charge.
-- What a refusal says.
+- What a refusal says, and how growth is printed.
 - All that the command adds: reading the files, and so that an amount is booked as it's written,
-  `--period`, printing the tables and the exit codes.
+  `--period`, `--store`, printing the tables and the exit codes.
 
 Checked at run time, when the value is made: that a span doesn't end before it starts, that holidays
-have different names that aren't blank, that listed dates are in order and more than 183 days apart,
-that `through` isn't before the last of them, and the ranges of numbers. The command refuses a file
-that breaks one of these. Code that builds such a value panics.
+have different names that aren't blank, and so do stores, that listed dates are in order and more than
+183 days apart, that `through` isn't before the last of them, and the ranges of numbers. The command
+refuses a file that breaks one of these. Code that builds such a value panics.
