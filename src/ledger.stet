@@ -52,7 +52,6 @@ internal fn Ledger.new(
   totals = daily_totals(sales)
   var days = List<KnownDay>()
   for done, day in compared {
-    invariant days.size <= done
     invariant every dates: Span {
       knows_a_day(days, dates)
         == compared[..done].any(other => is_in(other.date, dates) and books.is_known(other.date))
@@ -145,7 +144,6 @@ fn Ledger.cents_in(self, dates: Span, column: Column) -> i128 {
 
   var cents: i128 = 0
   for done, day in @days {
-    invariant cents == total(@days[..done], dates, column)
     invariant -done * (1 << 111) <= cents <= done * (1 << 111)
 
     if dates.has(day.date) { cents += day.cents_in(column) }

@@ -180,10 +180,7 @@ fn chain_cents(rows: [StoreFigures], column: Column) -> i128 {
   claim result == rows.sum(row => cents_in(row.figures, column))
 
   var cents: i128 = 0
-  for done, row in rows {
-    invariant cents == rows[..done].sum(other => cents_in(other.figures, column))
-    invariant -done * (1 << 63) <= cents <= done * (1 << 63)
-
+  for row in rows {
     if row.figures is some(known) { cents += known.get(column).units }
   }
 

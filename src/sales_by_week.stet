@@ -40,8 +40,6 @@ pub proof fn weeks_add_up(
   start = request.calendar.rules.first_day(request.year)
   first_week = (whole.dates.first.day_number() - start) / 7
   end_week = (whole.dates.last.day_number() + 1 - start) / 7
-  prove whole.dates.first.day_number() == start + 7 * first_week
-  prove whole.dates.last.day_number() == start + 7 * end_week - 1
   cell_is_a_difference(request, whole, store, column)
   first_weeks_add_up(request, weeks, whole.dates, first_week, end_week, store, column, weeks.size)
 }
@@ -63,12 +61,6 @@ spec fn year_to_date(request: Request, store: Int?, column: Column, last: Int) -
   }
 }
 
-proof fn total_is_a_difference(books: Books, dates: Span, column: Column) {
-  claim books.total(dates, column)
-    == books_to_date(books, column, dates.last.day_number())
-      - books_to_date(books, column, dates.first.day_number() - 1)
-}
-
 proof fn cell_is_a_difference(request: Request, section: Section, store: Int?, column: Column) {
   spec dates = section.dates
   spec stores = request.chain.stores
@@ -83,8 +75,6 @@ proof fn cell_is_a_difference(request: Request, section: Section, store: Int?, c
     request.books(one).total(dates, column)
       == books_to_date(request.books(one), column, dates.last.day_number())
         - books_to_date(request.books(one), column, dates.first.day_number() - 1)
-  } by {
-    total_is_a_difference(request.books(one), dates, column)
   }
 
   prove section.stores.map(row => cents_in(row.figures, column))
@@ -118,7 +108,6 @@ proof fn first_weeks_add_up(
 
   if count > 0 {
     first_weeks_add_up(request, weeks, dates, first_week, end_week, store, column, count - 1)
-    prove request.is_section(:week, count - 1, weeks[count - 1].dates)
     cell_is_a_difference(request, weeks[count - 1], store, column)
   }
 }

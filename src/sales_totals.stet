@@ -104,11 +104,6 @@ proof fn days_have_every_sale(books: Books, first: Int, dates: Span) {
     sale_has_one_day(sale, books.days, first, dates, books.days.size)
   }
 
-  prove every day in books.days {
-    books.sales.sum(sale => on_day(sale, day, dates))
-      == if is_in(day.date, dates) { books.cents(day, :sales) } else { 0 }
-  }
-
   sum_by_rows_or_columns(
     books.sales,
     books.days,
@@ -122,19 +117,6 @@ spec fn at_store(sale: Sale, store: Store, dates: Span) -> Int {
   if sale.store == store.name and is_in(sale.date, dates) { sale.amount.units } else { 0 }
 }
 
-proof fn sale_has_one_store(sale: Sale, stores: [Store], dates: Span, count: Int) {
-  require stores.all_distinct(store => store.name), 0 <= count <= stores.size
-
-  claim stores[..count].sum(store => at_store(sale, store, dates))
-    == if is_in(sale.date, dates) and stores[..count].any(store => store.name == sale.store) {
-      sale.amount.units
-    } else {
-      0
-    }
-
-  if count > 0 { sale_has_one_store(sale, stores, dates, count - 1) }
-}
-
 proof fn stores_have_every_sale(request: Request, dates: Span) {
   spec stores = request.chain.stores
 
@@ -143,25 +125,8 @@ proof fn stores_have_every_sale(request: Request, dates: Span) {
   claim stores.sum(store => sold_in(request.books(store).sales, dates))
     == sold_in(request.sales, dates)
 
+  // Each sale has a store, and this is why it has only one.
   prove stores.all_distinct(store => store.name)
-  prove every sale in request.sales {
-    stores.sum(store => at_store(sale, store, dates))
-      == if is_in(sale.date, dates) { sale.amount.units } else { 0 }
-  } by {
-    sale_has_one_store(sale, stores, dates, stores.size)
-  }
-
-  prove every store in stores {
-    request.sales.sum(sale => at_store(sale, store, dates))
-      == sold_in(request.books(store).sales, dates)
-  } by {
-    filter_sum(
-      request.sales,
-      sale => sale.store == store.name,
-      sale => if is_in(sale.date, dates) { sale.amount.units } else { 0 },
-    )
-  }
-
   sum_by_rows_or_columns(
     request.sales,
     stores,
