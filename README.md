@@ -109,7 +109,7 @@ in `sales`, and in the first of these that fits:
 | Column | When |
 |-|-|
 | `closed` | The store doesn't trade that day |
-| `new_store` | It wasn't yet settled on the day's partner or, if there's none, 364 days earlier |
+| `new_store` | It wasn't yet settled on the day's partner or, if there's none, on its usual partner, whichever fiscal year that's in |
 | `no_partner` | The day has no partner |
 | `unknown_last_year` | The store has no row for the partner |
 | `like_for_like` | All the rest. Only then do the partner's sales count in `last_year`, in the same row |

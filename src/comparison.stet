@@ -14,7 +14,12 @@ pub type Alignment =
   | restated   // weeks that are 364 days apart, which keeps the seasons in step
   | same_week  // weeks that have the same number
 
-pub data ComparedDay { date: Date, holiday: Text?, outcome: Outcome<Date> }
+pub data ComparedDay {
+  date: Date,
+  holiday: Text?,
+  usual_partner: Date,  // by the alignment alone, whichever fiscal year it's in
+  outcome: Outcome<Date>,
+}
 
 // Returns every day of the year in order, each with its partner or the reason why it has none. To
 // compare a week or a period, take its days from these, so that the parts add up to the year.
@@ -63,6 +68,7 @@ pub fn compare(
   compared = List.filled_by(outcomes.size, i => ComparedDay {
     date: dates.date_at(window.start + i),
     holiday: window.days[window.start + i].holiday.map(index => schedule.holidays[index].name),
+    usual_partner: dates.date_at(window.start + i - window.weekday_gap),
     outcome: match outcomes[i] {
       :paired(how, partner) => :paired(how, dates.date_at(partner))
       :left_out(reason) => :left_out(reason)

@@ -71,13 +71,14 @@ internal spec fn Terms.is_from_last_year(self, earlier: Int, today: Int) -> Bool
   @last_years_first <= earlier < @first or 7 * 50 <= today - earlier <= 7 * 55
 }
 
-// The day has its holiday's name, and the one outcome that the rules give it.
+// The day has its holiday's name, its usual partner, and the one outcome that the rules give it.
 pub spec fn Terms.is_right(self, day: ComparedDay) -> Bool {
   opaque
 
   today = day.date.day_number()
   holiday = @schedule.holiday_on(today)
   day.holiday == holiday.map(index => @schedule.holidays[index].name)
+    and day.usual_partner.day_number() == today - @gap
     and if not @schedule.trades_on(today) {
       day.outcome is :left_out(:closed)
     } else if holiday is not none {

@@ -104,10 +104,6 @@ fn daily_totals(sales: [Sale]) -> Map<Date, Cents> {
   totals
 }
 
-// A day with no partner is new if the store wasn't settled this long before it, in either
-// alignment.
-const days_in_52_weeks = 364
-
 fn known_day(
   day: ComparedDay,
   store: Store,
@@ -120,7 +116,7 @@ fn known_day(
 
   year_ago = match day.outcome {
     :paired(_, partner) => partner.day_number()
-    :left_out(_) => date.day_number() - days_in_52_weeks
+    :left_out(_) => day.usual_partner.day_number()
   }
 
   if not store.is_settled(year_ago, settling_days) {

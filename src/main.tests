@@ -432,6 +432,16 @@ test "week 53 has no partner, and the year after it goes by the alignment" with 
   })
 }
 
+test "a day with no partner is new if the store wasn't settled on its usual one" with scenarios {
+  with_tool(() => {
+    at_once = chain_setup.replace(`"settling_days": 28,`, "")
+    write_file("june.json", at_once.replace("2024-03-04", "2023-06-05"))
+    rows = "West,2024-06-09,5 West,2024-06-10,22 West,2023-06-05,20"
+    expect run_sales(rows, 2024, "--by year --align same-week", "june.json").stdout.lines()[1]
+      == "2024,West,27.00,0.00,5.00,0.00,0.00,22.00,20.00,10.00"
+  })
+}
+
 test "growth is rounded away from zero, and needs sales last year" with scenarios {
   with_tool(() => {
     (now, before, cells) = each(

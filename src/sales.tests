@@ -4,7 +4,9 @@ import ./comparison { ComparedDay }
 import ./days { Weekday }
 import ./figures { Column }
 import ./holidays { Holiday, Listed, RanOut }
-import ./samples { AnyCalendar, AnySchedule, NearDay, NearSpan, date, nrf, span, trades_on }
+import ./samples {
+  AnyCalendar, AnySchedule, NearDay, NearSpan, date, nrf, span, trades_on, usual_partner,
+}
 import ./schedule { Schedule }
 import ./spreading { Money }
 import ./stores { Store }
@@ -117,7 +119,8 @@ fn model(
 
       partner = partner_of(compared[7 * (at.week - 1) + at.day_of_week - 1])
       last_year = own.filter(other => other.date == partner).map(other => other.amount.units)
-      column = model_column(chain, store, one.date, partner, not last_year.is_empty())
+      usual = usual_partner(one.date, calendar, alignment)
+      column = model_column(chain, store, one.date, usual, partner, not last_year.is_empty())
       number = [at.week, at.period, at.year][Int(by)]
       is_first_of_its_day = seen.add(one.date)
       for name in [Text(store.name), ""] {
@@ -142,6 +145,7 @@ fn model_column(
   chain: Chain,
   store: Store,
   day: Date,
+  usual: Date,
   partner: Date?,
   is_partner_known: Bool,
 ) -> Column {
@@ -149,7 +153,7 @@ fn model_column(
   if not trades_on(chain.schedule, day) or not trades_on(own, day) { return :closed }
   if store.opened is some(opened) {
     if day < opened { return :closed }
-    year_ago = partner else day.plus_days(-364) else panic("in range")
+    year_ago = partner else usual
     if time.days_between(opened, year_ago) < chain.settling_days { return :new_store }
   }
 

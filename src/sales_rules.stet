@@ -35,7 +35,11 @@ pub spec fn Books.is_settled(self, day: Int) -> Bool {
 pub spec fn Books.column_of(self, day: ComparedDay) -> Column {
   match day.outcome {
     :left_out(:closed) => :closed
-    :left_out(_) => if @is_settled(day.date.day_number() - 364) { :no_partner } else { :new_store }
+    :left_out(_) => if @is_settled(day.usual_partner.day_number()) {
+      :no_partner
+    } else {
+      :new_store
+    }
     :paired(_, partner) if not @is_settled(partner.day_number()) => :new_store
     :paired(_, partner) => if @is_known(partner) { :like_for_like } else { :unknown_last_year }
   }

@@ -2,6 +2,7 @@
 import time { Date }
 import ./calendar { Calendar }
 import ./calendar_rules { Naming, Rules, Weeks }
+import ./comparison { Alignment }
 import ./days { Span, Weekday }
 import ./holidays { Holiday, Listed, MonthDay, Name, NthWeekday }
 import ./schedule { Schedule }
@@ -154,4 +155,11 @@ pub fn trades_on(schedule: Schedule, day: Date) -> Bool {
   schedule.closed_weekdays.all(weekday => Int(weekday) + 1 != day.weekday())
     and schedule.closures.all(closure => day < closure.first or day > closure.last)
     and not schedule.holidays.any(holiday => holiday.closed and falls_on(holiday, day))
+}
+
+// A slow model of a day's usual partner.
+pub fn usual_partner(day: Date, calendar: Calendar, alignment: Alignment) -> Date {
+  follows_long_year = calendar.year(calendar.locate(day).year - 1).week_count == 53
+  days_back = if alignment == :same_week and follows_long_year { 371 } else { 364 }
+  day.plus_days(-days_back) else panic("in range")
 }
