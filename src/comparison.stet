@@ -55,7 +55,7 @@ pub fn compare(
     days: schedule.days(dates),
     last_start: year_and_a_half - 7 * last_years_weeks,
     start: year_and_a_half,
-    weekday_gap: 7 * week_gap,
+    usual_partners: List.filled_by(this_year.day_count(), i => year_and_a_half + i - 7 * week_gap),
     holiday_days: schedule.holidays.map(holiday => indexes_of(holiday, dates)),
   }
 
@@ -68,7 +68,7 @@ pub fn compare(
   compared = List.filled_by(outcomes.size, i => ComparedDay {
     date: dates.date_at(window.start + i),
     holiday: window.days[window.start + i].holiday.map(index => schedule.holidays[index].name),
-    usual_partner: dates.date_at(window.start + i - window.weekday_gap),
+    usual_partner: dates.date_at(window.usual_partners[i]),
     outcome: match outcomes[i] {
       :paired(how, partner) => :paired(how, dates.date_at(partner))
       :left_out(reason) => :left_out(reason)

@@ -10,7 +10,7 @@ spec fn describes(window: Window, terms: Terms) -> Bool {
     and days.is_date(origin(terms))
     and days.is_date(terms.last)
     and window.days.size == terms.last - origin(terms) + 1
-    and window.weekday_gap == terms.gap
+    and (every i, usual in window.usual_partners { usual == window.start + i - terms.gap })
     and terms.gap is 364 | 371
     and terms.gap <= terms.first - terms.last_years_first
     and window.holiday_days.size == terms.schedule.holidays.size
@@ -59,7 +59,7 @@ proof fn trails_agree(window: Window, terms: Terms, day: Int, limit: Int) {
   claim terms.free_day(origin(terms) + day, limit)
     == window.trail_end(day, limit).map(free => origin(terms) + free)
 
-  usual = day - window.weekday_gap
+  usual = window.usual_partner(day)
   if limit > 0 and usual < window.start and window.days[usual].holiday is not none {
     if terms.taker_of(origin(terms) + usual) is some(taker) {
       last_times_agree(window, terms, usual, taker - origin(terms))

@@ -14,13 +14,14 @@ const furthest_swap = 28
 
 pub data Window {
   days: List<StoreDay>,
-  last_start: Size,   // the last fiscal year's first day
-  start: Size,        // this year's first day
-  weekday_gap: Size,  // how far back the same weekday of the matching week is
+  last_start: Size,            // the last fiscal year's first day
+  start: Size,                 // this year's first day
+  usual_partners: List<Size>,  // one for each of this year's days
   // For each holiday, every day that it took place, even if that day counts as another.
   holiday_days: List<List<Int>>,
 }
-  where weekday_gap <= start <= days.size,
+  where start + usual_partners.size == days.size,
+    every i, usual in usual_partners { usual < start + i },
     every day in days {
       if day.holiday is some(index) { index < holiday_days.size }
     }
@@ -36,12 +37,13 @@ pub type Reason =
   | no_holiday_last_year  // this holiday didn't take place last year, or was hidden by another
   | holiday_last_year     // the usual partner was a holiday, which left no day free near it
   | extra_week            // last year had no matching week
+  | no_date_last_year     // last year has no date for it
 
 pub type Outcome<Day> = paired(Match, Day) | left_out(Reason)
 
 pub fn Window.outcome(self, today: Size) -> Outcome<Size> {
   spec holiday = @days[today].holiday
-  spec usual = today - @weekday_gap
+  spec usual = @usual_partner(today)
 
   require @start <= today < @days.size
 
@@ -62,7 +64,7 @@ pub fn Window.outcome(self, today: Size) -> Outcome<Size> {
 
   // So does an ordinary day get its usual partner.
   claim if holiday is none
-      and usual < @start
+      and @is_in_last_year(usual)
       and @days[usual].holiday is none
       and @days[today].is_open
       and @days[usual].is_open {
@@ -71,9 +73,9 @@ pub fn Window.outcome(self, today: Size) -> Outcome<Size> {
 
   claim match result {
     :paired(:holiday, partner) => @is_match(partner, today)
-    :paired(:weekday, partner) => holiday is none and partner == usual < @start
+    :paired(:weekday, partner) => holiday is none and partner == usual and @is_in_last_year(usual)
     :paired(:swap, partner) => holiday is none
-      and usual < @start
+      and @is_in_last_year(usual)
       and @days[usual].holiday is not none
       and @is_freed_for(partner, today)
     :left_out(reason) => (reason == :closed) == not @days[today].is_open
@@ -94,9 +96,10 @@ pub fn Window.outcome(self, today: Size) -> Outcome<Size> {
     :left_out(:no_holiday_last_year) => holiday is not none
       and every earlier in 0..today { not @is_match(earlier, today) }
     :left_out(:holiday_last_year) => holiday is none
-      and usual < @start
+      and @is_in_last_year(usual)
       and not (@trail_end(today, @days.size) is some(free) and is_near(free, usual))
     :left_out(:extra_week) => holiday is none and usual >= @start
+    :left_out(:no_date_last_year) => holiday is none and usual < @last_start
   }
 
   if not @days[today].is_open { return :left_out(:closed) }
@@ -108,8 +111,9 @@ pub fn Window.outcome(self, today: Size) -> Outcome<Size> {
     return :left_out(:no_holiday_last_year)
   }
 
-  partner = today - @weekday_gap
+  partner = @usual_partner(today)
   if partner >= @start { return :left_out(:extra_week) }
+  if partner < @last_start { return :left_out(:no_date_last_year) }
   if @days[partner].holiday is not none {
     if @freed_day(today) is some(free) and is_near(free, partner) { return @pair(:swap, free) }
     return :left_out(:holiday_last_year)
@@ -117,6 +121,14 @@ pub fn Window.outcome(self, today: Size) -> Outcome<Size> {
 
   @pair(:weekday, partner)
 }
+
+pub fn Window.usual_partner(self, today: Size) -> Size {
+  require @start <= today < @days.size
+
+  @usual_partners[today - @start]
+}
+
+fn Window.is_in_last_year(self, day: Size) -> Bool { @last_start <= day < @start }
 
 fn is_near(free: Size, usual: Size) -> Bool { (free - usual).abs() <= furthest_swap }
 
@@ -134,7 +146,7 @@ spec fn Window.is_match(self, earlier: Int, today: Int) -> Bool {
 // A holiday near the year end can fall twice in one fiscal year, or miss one. So a day outside the
 // last fiscal year counts too, if it's about a year ago.
 fn Window.is_from_last_year(self, earlier: Size, today: Size) -> Bool {
-  @last_start <= earlier < @start or shortest_year <= today - earlier <= longest_year
+  @is_in_last_year(earlier) or shortest_year <= today - earlier <= longest_year
 }
 
 // Whether `earlier` is the last time that `later`'s holiday took place.
@@ -192,7 +204,7 @@ internal fn Window.next_time(self, earlier: Size) -> Size? {
 fn Window.freed_day(self, today: Size) -> Size? {
   require @start <= today < @days.size, @days[today].holiday is none
   claim if result is some(free) {
-    free < @start and @days[free].holiday is none and @is_freed_for(free, today)
+    @is_in_last_year(free) and @days[free].holiday is none and @is_freed_for(free, today)
   }
 
   claim result == @trail_end(today, @days.size)
@@ -205,8 +217,8 @@ fn Window.freed_day(self, today: Size) -> Size? {
     invariant trail.size == steps + 1 and trail[steps] == day and @is_trail(trail)
     invariant @trail_end(day, @days.size - steps) == @trail_end(today, @days.size)
 
-    usual = day - @weekday_gap
-    if usual >= @start { return none }
+    usual = @usual_partner(day)
+    if not @is_in_last_year(usual) { return none }
     if @days[usual].holiday is none { return usual }
     day = try @next_time(usual)
     spec trail = trail + [day]
@@ -222,22 +234,24 @@ spec fn Window.is_trail(self, trail: [Int]) -> Bool {
   trail.size > 0
     and (every day in trail { 0 <= day < @days.size })
     and @days[trail[0]].holiday is none
-    and (every i in 1..trail.size { @is_last_time(trail[i - 1] - @weekday_gap, trail[i]) })
+    and (every i in 1..trail.size { @is_last_time(@usual_partner(trail[i - 1]), trail[i]) })
     and trail.all_distinct(day => day)
 }
 
 // Follows a trail forward for at most `limit` steps, to an ordinary day from last year.
 pub spec fn Window.trail_end(self, day: Int, limit: Int) -> Int? {
   decreases limit
-  claim if result is some(free) {
-    @start - @weekday_gap <= free < @start and @days[free].holiday is none
-  }
+  claim if result is some(free) { @last_start <= free < @start and @days[free].holiday is none }
 
-  usual = day - @weekday_gap
-  if limit <= 0 or day < @start or usual >= @start { return none }
+  if limit <= 0 or not (@start <= day < @days.size) { return none }
+  usual = @usual_partner(day)
+  if not @is_in_last_year(usual) { return none }
   if @days[usual].holiday is none { return usual }
   @trail_end(try @next_time(usual), limit - 1)
 }
+
+// How far back the first day's usual partner is.
+spec fn Window.gap(self) -> Int { @start - (@usual_partners.first() else 0) }
 
 // Follows a trail backward for at most `limit` steps. There's only one way back, which is why two
 // days never get the same free day.
@@ -246,11 +260,11 @@ spec fn Window.trail_start(self, day: Int, limit: Int) -> Int {
 
   if limit <= 0 or not (0 <= day < @days.size) or @days[day].holiday is none { return day }
   earlier = @last_time(day) else return day
-  @trail_start(earlier + @weekday_gap, limit - 1)
+  @trail_start(earlier + @gap(), limit - 1)
 }
 
 pub spec fn Window.is_freed_for(self, free: Int, today: Int) -> Bool {
-  @trail_start(free + @weekday_gap, @days.size) == today
+  @trail_start(free + @gap(), @days.size) == today
 }
 
 // Returns the outcome of each of this year's days.

@@ -11,18 +11,21 @@ fn window(last_year: Str, this_year: Str) -> Window {
     if day.holiday is some(index) { holiday_days[index].push(at) }
   }
 
-  Window { days, last_start: 0, start: last_year.size, weekday_gap: last_year.size, holiday_days }
+  usual_partners = List.filled_by(this_year.size, i => Size(i))
+  Window { days, last_start: 0, start: last_year.size, usual_partners, holiday_days }
 }
 
 // Shows each partner's index, or why there's none.
-fn partners(last_year: Str, this_year: Str) -> Text {
-  shown = window(last_year, this_year).outcomes().map(outcome => match outcome {
+fn show(drawn: Window) -> Text {
+  shown = drawn.outcomes().map(outcome => match outcome {
     :paired(_, partner) => "{partner}"
     :left_out(reason) => "{reason}"
   })
 
   shown.join(" ")
 }
+
+fn partners(last_year: Str, this_year: Str) -> Text { show(window(last_year, this_year)) }
 
 test partners {
   "...", "..."   => "0 1 2"
@@ -41,6 +44,19 @@ test partners {
   "a..", "b.."   => "no_holiday_last_year 1 2"
   "...", ".a."   => "0 no_holiday_last_year 2"
   ".a.", "..."   => "0 holiday_last_year 2"
+}
+
+// Here the first day is from the year before last.
+fn late_partners(before: Str, this_year: Str) -> Text {
+  show(Window { ..window(before, this_year), last_start: 1 })
+}
+
+test late_partners {
+  "...", "..." => "no_date_last_year 1 2"
+  "#..", "..." => "no_date_last_year 1 2"
+  "a..", "..." => "no_date_last_year 1 2"
+  "...", "#.." => "closed 1 2"
+  ".a.", "a.." => "1 holiday_last_year 2"
 }
 
 test "a holiday two years ago isn't last year's" {
