@@ -77,7 +77,7 @@ proof fn outcome_follows_the_rules(
   day: ComparedDay,
 ) {
   require describes(window, terms), window.start <= today < window.days.size
-  require window.outcome(today) returns _, window.outcome(today) == outcome
+  require window.first_choice(today) returns _, window.first_choice(today) == outcome
   require is_dated(day, today, outcome, terms)
 
   claim terms.is_fair(day)

@@ -16,7 +16,7 @@ pub data Window {
   days: List<StoreDay>,
   last_start: Size,            // the last fiscal year's first day
   start: Size,                 // this year's first day
-  usual_partners: List<Size>,  // one for each of this year's days
+  usual_partners: List<Size>,  // one for each of this year's days, which two may share
   // For each holiday, every day that it took place, even if that day counts as another.
   holiday_days: List<List<Int>>,
 }
@@ -41,7 +41,8 @@ pub type Reason =
 
 pub type Outcome<Day> = paired(Match, Day) | left_out(Reason)
 
-pub fn Window.outcome(self, today: Size) -> Outcome<Size> {
+// What a day gets, unless another wants the same partner and goes before it.
+pub fn Window.first_choice(self, today: Size) -> Outcome<Size> {
   spec holiday = @days[today].holiday
   spec usual = @usual_partner(today)
 
@@ -210,32 +211,20 @@ fn Window.freed_day(self, today: Size) -> Size? {
   claim result == @trail_end(today, @days.size)
 
   var day = today
-  spec var trail: List<Int> = [today]
   for steps in 0..@days.size {
     invariant every limit in steps..@days.size + 1 { @trail_start(day, limit) == today }
     invariant @start <= day < @days.size
-    invariant trail.size == steps + 1 and trail[steps] == day and @is_trail(trail)
     invariant @trail_end(day, @days.size - steps) == @trail_end(today, @days.size)
 
     usual = @usual_partner(day)
     if not @is_in_last_year(usual) { return none }
     if @days[usual].holiday is none { return usual }
     day = try @next_time(usual)
-    spec trail = trail + [day]
   }
 
-  // It starts on an ordinary day, and only one day leads to each holiday.
-  proof pigeonhole_in_range(trail, visited => visited, 0, @days.size)
-  panic("a trail can't circle")
-}
-
-// Whether these are the days of a trail so far, with none there twice.
-spec fn Window.is_trail(self, trail: [Int]) -> Bool {
-  trail.size > 0
-    and (every day in trail { 0 <= day < @days.size })
-    and @days[trail[0]].holiday is none
-    and (every i in 1..trail.size { @is_last_time(@usual_partner(trail[i - 1]), trail[i]) })
-    and trail.all_distinct(day => day)
+  // The trail has come to some day twice. That happens when today shares its usual partner with
+  // the holiday that takes it, which leaves no day free.
+  none
 }
 
 // Follows a trail forward for at most `limit` steps, to an ordinary day from last year.
@@ -270,10 +259,27 @@ pub spec fn Window.is_freed_for(self, free: Int, today: Int) -> Bool {
 // Returns the outcome of each of this year's days.
 pub fn Window.outcomes(self) -> List<Outcome<Size>> {
   claim result.size == @days.size - @start
-  claim every i, outcome in result { outcome == @outcome(@start + i) }
   claim are_distinct(result)
 
-  List.filled_by(@days.size - @start, i => @outcome(@start + i))
+  share_out(List.filled_by(@days.size - @start, i => @first_choice(@start + i)), @days.size)
+}
+
+// Gives each partner to just one of the days that chose it. A usual partner goes before a swap, and
+// otherwise the earlier day goes first.
+fn share_out(choices: [Outcome<Size>], day_count: Size) -> List<Outcome<Size>> {
+  var winners: List<Size?> = List.filled(day_count, none)
+  for i, choice in choices {
+    :paired(how, partner) = choice else continue
+    is_taken = winners[partner] is some(winner)
+      and (how == :swap or choices[winner] is not :paired(:swap, _))
+    if not is_taken { winners[partner] = i }
+  }
+
+  List.filled_by(choices.size, i => match choices[i] {
+    :paired(:swap, partner) if winners[partner] != i => :left_out(:holiday_last_year)
+    :paired(_, partner) if winners[partner] != i => :left_out(:no_date_last_year)
+    else => choices[i]
+  })
 }
 
 // No day is used twice.

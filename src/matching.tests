@@ -59,9 +59,38 @@ test late_partners {
   ".a.", "a.." => "1 holiday_last_year 2"
 }
 
+// Here this year's second and third days both have last year's second as their usual partner.
+fn leap_window(last_year: Str, this_year: Str) -> Window {
+  usual_partners = List.filled_by(this_year.size, i => Size(if i < 2 { i } else { i - 1 }))
+  Window { ..window(last_year, this_year), usual_partners }
+}
+
+fn leap_partners(last_year: Str, this_year: Str) -> Text { show(leap_window(last_year, this_year)) }
+
+test leap_partners {
+  "...", "...." => "0 1 no_date_last_year 2"
+  ".#.", "...." => "0 closed_last_year closed_last_year 2"
+
+  // The later day gets it if the earlier has no use for it.
+  "...", ".#.." => "0 closed 1 2"
+  "...", ".a.." => "0 no_holiday_last_year 1 2"
+
+  // A holiday on one of the two leaves no day free, unless the other is closed.
+  "a..", ".a.." => "holiday_last_year 0 1 2"
+  "a..", "..a." => "holiday_last_year 1 0 2"
+  "a..", ".a#." => "1 0 closed 2"
+
+  // Of two swaps, the earlier goes first.
+  ".a.", "...a" => "0 2 holiday_last_year 1"
+  "a.b", ".ba." => "1 2 0 holiday_last_year"
+
+  // This trail goes round in a circle.
+  ".a.", ".a.." => "0 1 holiday_last_year 2"
+}
+
 test "a holiday two years ago isn't last year's" {
-  expect window("a" + ".".repeat(545), "a").outcome(546) == :paired(:holiday, 0)
-  expect window("a" + ".".repeat(546), "a").outcome(547) == :left_out(:no_holiday_last_year)
+  expect window("a" + ".".repeat(545), "a").first_choice(546) == :paired(:holiday, 0)
+  expect window("a" + ".".repeat(546), "a").first_choice(547) == :left_out(:no_holiday_last_year)
 }
 
 type Mark = ordinary | closed | a | b | c | closed_a
@@ -74,7 +103,7 @@ test "however holidays fall, the search ends and no day is used twice" (
   last: [Mark; 6],
   this: [Mark; 7],
 ) {
-  used = window(draw(last), draw(this))
+  used = each(window(draw(last), draw(this)), leap_window(draw(last), draw(this)))
     .outcomes()
     .filter_map(outcome => if outcome is :paired(_, partner) { partner } else { none })
   expect Set.of(used).size == used.size
