@@ -9,10 +9,11 @@ import ./holidays { Holiday }
 import ./matching { Outcome, Window, year_and_a_half }
 import ./schedule { Schedule }
 
-// Which weeks match. These only differ in the year after a 53-week year.
+// Which days match. The first two only differ in the year after a 53-week year.
 pub type Alignment =
   | restated   // weeks that are 364 days apart, which keeps the seasons in step
   | same_week  // weeks that have the same number
+  | same_date  // the same date a year earlier, for a store that follows paydays
 
 pub data ComparedDay {
   date: Date,
@@ -46,16 +47,15 @@ pub fn compare(
     else fail Problem.year_out_of_range(year)
   schedule.check_holidays_through(this_year.last)
   last_years_weeks = calendar.year(year - 1).week_count
-  week_gap = match alignment {
-    :restated => 52
-    :same_week => last_years_weeks
-  }
 
   window = Window {
     days: schedule.days(dates),
     last_start: year_and_a_half - 7 * last_years_weeks,
     start: year_and_a_half,
-    usual_partners: List.filled_by(this_year.day_count(), i => year_and_a_half + i - 7 * week_gap),
+    usual_partners: List.filled_by(this_year.day_count(), i => {
+      year_and_a_half + i - days_back(this_year, i, alignment, last_years_weeks)
+    }),
+    usual_match: if alignment == :same_date { :date } else { :weekday },
     holiday_days: schedule.holidays.map(holiday => indexes_of(holiday, dates)),
   }
 
@@ -81,6 +81,18 @@ pub fn compare(
   }
 
   compared
+}
+
+// Returns how far back the usual partner is, for the day that's `index` days into the year.
+fn days_back(year: Span, index: Size, alignment: Alignment, last_years_weeks: Int) -> Int {
+  match alignment {
+    :restated => 7 * 52
+    :same_week => 7 * last_years_weeks
+    :same_date => {
+      date = year.date_at(index)
+      time.days_between(date.plus_months(-12) else panic("a compared year has a past"), date)
+    }
+  }
 }
 
 // Returns how many days into the span the holiday is, each time that it takes place.

@@ -2,7 +2,7 @@ import ./calendar_rules { Rules }
 import ./holidays { Holiday, Listed }
 import ./samples {
   AnyCalendar, AnySchedule, closed, date, ended_holiday, falls_on, fixed_holiday, nrf, span,
-  trades_on,
+  trades_on, usual_partner,
 }
 import ./year_end { YearEnd }
 
@@ -171,9 +171,11 @@ test "every pair is fair, and no fair pair is missed" (
   expect compared.map(day => day.date) == this_year.dates.first.through(this_year.dates.last)
 
   last_dates = last_year.dates.first.through(last_year.dates.last)
-  skipped_days = if alignment == :restated and last_year.week_count == 53 { 7 } else { 0 }
+  usual_match: matching.Match = if alignment == :same_date { :date } else { :weekday }
   var used = Set<Date>()
-  for index, day in compared {
+  for day in compared {
+    usual = usual_partner(day.date, calendar, alignment)
+    expect day.usual_partner == usual
     holiday = holiday_on(schedule, day.date)
     expect day.holiday == holiday
     if day.outcome is :paired(how, partner) {
@@ -189,14 +191,16 @@ test "every pair is fair, and no fair pair is missed" (
       }
 
       if how == :weekday { expect partner.weekday() == day.date.weekday() }
-      if how == :swap {
-        expect time.days_between(last_dates[index + skipped_days], partner).abs() <= 28
+      if how == :date {
+        expect (partner.year, partner.month) == (day.date.year - 1, day.date.month)
       }
+
+      if how == :swap { expect time.days_between(usual, partner).abs() <= 28 }
     }
 
     if not trades_on(schedule, day.date) { continue }
     wanted = if holiday is none {
-      last_dates.get(index + skipped_days)
+      last_dates.first_where(earlier => earlier == usual)
     } else {
       (day.date.plus_days(-400) else panic("in range")).through(day.date)
         .first_items(71)
@@ -206,7 +210,19 @@ test "every pair is fair, and no fair pair is missed" (
     if wanted is some(fair)
         and trades_on(schedule, fair)
         and holiday_on(schedule, fair) == holiday {
-      expect day.outcome == :paired(if holiday is none { :weekday } else { :holiday }, fair)
+      eve = day.date.plus_days(-1) else panic("in range")
+      is_taken = alignment == :same_date
+        and (day.date.month, day.date.day) == (2, 29)
+        and holiday is none
+        and this_year.dates.has(eve)
+        and trades_on(schedule, eve)
+        and holiday_on(schedule, eve) is none
+      expect day.outcome
+        == if is_taken {
+          :left_out(:no_date_last_year)
+        } else {
+          :paired(if holiday is none { usual_match } else { :holiday }, fair)
+        }
     }
   }
 }

@@ -10,9 +10,11 @@ spec fn describes(window: Window, terms: Terms) -> Bool {
     and days.is_date(origin(terms))
     and days.is_date(terms.last)
     and window.days.size == terms.last - origin(terms) + 1
-    and (every i, usual in window.usual_partners { usual == window.start + i - terms.gap })
-    and terms.gap is 364 | 371
-    and terms.gap <= terms.first - terms.last_years_first
+    and (every i, usual in window.usual_partners {
+      origin(terms) + usual == terms.usual(terms.first + i)
+    })
+    and (terms.first - terms.last_years_first) is 364 | 371
+    and window.usual_match == (if terms.alignment == :same_date { :date } else { :weekday })
     and window.holiday_days.size == terms.schedule.holidays.size
     and (every index, holiday in terms.schedule.holidays {
       every at in 0..window.days.size {

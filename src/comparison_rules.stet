@@ -5,6 +5,7 @@ import ./calendar_rules { Rules, is_year }
 import ./comparison { Alignment, ComparedDay }
 import ./matching { Match, Outcome }
 import ./schedule { Schedule }
+import ./days
 
 // What's being compared, with its days as numbers.
 pub spec data Terms {
@@ -12,7 +13,7 @@ pub spec data Terms {
   last_years_first: Int,
   first: Int,  // this fiscal year's first and last days
   last: Int,
-  gap: Int,  // how far back a day's usual partner is
+  alignment: Alignment,
 }
 
 pub spec fn Terms.of(year: Int, rules: Rules, schedule: Schedule, alignment: Alignment) -> Terms {
@@ -26,12 +27,30 @@ pub spec fn Terms.of(year: Int, rules: Rules, schedule: Schedule, alignment: Ali
     last_years_first: rules.first_day(year - 1),
     first: rules.first_day(year),
     last: rules.last_day(year),
-    gap: match alignment {
-      :restated => 364
-      :same_week => rules.first_day(year) - rules.first_day(year - 1)
-    },
+    alignment,
   }
 }
+
+// A day's usual partner, whichever fiscal year that's in.
+pub spec fn Terms.usual(self, day: Int) -> Int {
+  match @alignment {
+    :restated => day - 364
+    :same_week => day - (@first - @last_years_first)
+    :same_date => a_year_before(day)
+  }
+}
+
+// The same date a year earlier, or the last day of that month if it has no such date.
+pub spec fn a_year_before(day: Int) -> Int {
+  opaque
+
+  if not days.is_date(day) { return day - 365 }
+  date = Date.from_day_number(day)
+  days_left = time.days_in_month(date.year - 1, date.month) - date.day
+  days.month_end(date.year - 1, date.month) - max(days_left, 0)
+}
+
+internal spec fn Terms.is_in_last_year(self, day: Int) -> Bool { @last_years_first <= day < @first }
 
 // The days are all of the fiscal year's, in order.
 pub spec fn Terms.is_whole_year(self, days: [ComparedDay]) -> Bool {
@@ -48,7 +67,7 @@ pub spec fn uses_no_day_twice(days: [ComparedDay]) -> Bool {
 
 // No pair may mislead, however it was chosen. The store traded on both days, they're the same
 // holiday or else both ordinary, and the partner is from last year. An ordinary day's is within
-// four weeks of its usual one.
+// four weeks of its usual one, and a match by date is in the same month of the year before.
 pub spec fn Terms.is_fair(self, day: ComparedDay) -> Bool {
   opaque
 
@@ -61,14 +80,15 @@ pub spec fn Terms.is_fair(self, day: ComparedDay) -> Bool {
     and (if how == :holiday {
       @is_from_last_year(earlier, today)
     } else {
-      @last_years_first <= earlier < @first and -7 * 4 <= earlier - (today - @gap) <= 7 * 4
+      @is_in_last_year(earlier) and -7 * 4 <= earlier - @usual(today) <= 7 * 4
     })
     and (how != :weekday or (today - earlier) is 364 | 371)
+    and (how != :date or (partner.year == day.date.year - 1 and partner.month == day.date.month))
 }
 
 // What a holiday may count as last year: the last fiscal year, or else 50 to 55 weeks ago.
 internal spec fn Terms.is_from_last_year(self, earlier: Int, today: Int) -> Bool {
-  @last_years_first <= earlier < @first or 7 * 50 <= today - earlier <= 7 * 55
+  @is_in_last_year(earlier) or 7 * 50 <= today - earlier <= 7 * 55
 }
 
 // The day has its holiday's name, its usual partner, and the one outcome that the rules give it.
@@ -78,7 +98,7 @@ pub spec fn Terms.is_right(self, day: ComparedDay) -> Bool {
   today = day.date.day_number()
   holiday = @schedule.holiday_on(today)
   day.holiday == holiday.map(index => @schedule.holidays[index].name)
-    and day.usual_partner.day_number() == today - @gap
+    and day.usual_partner.day_number() == @usual(today)
     and if not @schedule.trades_on(today) {
       day.outcome is :left_out(:closed)
     } else if holiday is not none {
@@ -105,14 +125,50 @@ internal spec fn Terms.suits_holiday(self, today: Int, outcome: Outcome<Date>) -
 }
 
 // An ordinary day meets its usual partner, unless that was a holiday. Then it meets the day that
-// was left free, unless that's more than 28 days off.
+// was left free, unless that's more than 28 days off. It may have to give way to another day.
 internal spec fn Terms.suits_ordinary_day(self, today: Int, outcome: Outcome<Date>) -> Bool {
-  usual = today - @gap
-  if usual >= @first { return outcome is :left_out(:extra_week) }
-  if @schedule.holiday_on(usual) is none { return @offers(outcome, :weekday, usual) }
-  free = @free_day(today, @step_limit()) else return outcome is :left_out(:holiday_last_year)
-  if free < usual - 28 or free > usual + 28 { return outcome is :left_out(:holiday_last_year) }
+  usual = @usual(today)
+  if not @is_in_last_year(usual) {
+    is_week_53 = today - @first >= 7 * 52
+    return outcome == :left_out(if is_week_53 { :extra_week } else { :no_date_last_year })
+  }
+
+  if not @needs_swap(today) {
+    if @gives_way(today, usual) { return outcome is :left_out(:no_date_last_year) }
+    return @offers(outcome, if @alignment == :same_date { :date } else { :weekday }, usual)
+  }
+
+  free = @near_free_day(today) else return outcome is :left_out(:holiday_last_year)
+  if @gives_way(today, free) { return outcome is :left_out(:holiday_last_year) }
   @offers(outcome, :swap, free)
+}
+
+internal spec fn Terms.needs_swap(self, day: Int) -> Bool {
+  @schedule.holiday_on(@usual(day)) is not none
+}
+
+internal spec fn Terms.near_free_day(self, day: Int) -> Int? {
+  free = try @free_day(day, @step_limit())
+  if -28 <= free - @usual(day) <= 28 { free } else { none }
+}
+
+// Only with `same_date` can two days want one partner, since February 28 and 29 have the same usual
+// one. A day that needs no swap goes first, and otherwise the earlier day does.
+internal spec fn Terms.gives_way(self, today: Int, partner: Int) -> Bool {
+  @alignment == :same_date and any other in @first..@last + 1 {
+    @wants(other, partner)
+      and if @needs_swap(other) == @needs_swap(today) { other < today } else { @needs_swap(today) }
+  }
+}
+
+// Whether an ordinary day would be paired with `partner`, if no other day wanted it.
+internal spec fn Terms.wants(self, day: Int, partner: Int) -> Bool {
+  opaque
+
+  @schedule.holiday_on(day) is none
+    and @near_free_day(day) == partner
+    and @schedule.trades_on(day)
+    and @schedule.trades_on(partner)
 }
 
 // The outcome pairs a day with `partner`, unless the store was closed then.
@@ -140,8 +196,8 @@ internal spec fn Terms.is_last_time(self, earlier: Int, later: Int) -> Bool {
 internal spec fn Terms.free_day(self, day: Int, limit: Int) -> Int? {
   decreases limit
 
-  usual = day - @gap
-  if limit <= 0 or usual >= @first { return none }
+  usual = @usual(day)
+  if limit <= 0 or not @is_in_last_year(usual) { return none }
   if @schedule.holiday_on(usual) is none { return usual }
   @free_day(try @taker_of(usual), limit - 1)
 }
@@ -164,5 +220,5 @@ internal spec fn Terms.taker_of(self, earlier: Int) -> Int? {
   none
 }
 
-// More steps than a search can take, since it never comes to a day twice.
+// A search that takes this many steps has come to a day twice, and would never end.
 internal spec fn Terms.step_limit(self) -> Int { 546 + @last - @first + 1 }

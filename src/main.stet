@@ -33,14 +33,14 @@ SpreadOptions is cli.Cli { store as "--store NAME" }
 data CompareOptions {
   store: Text?,                  // go by this store's trading days
   period: Int?,                  // print only this period
-  align: Alignment = :restated,  // which weeks match after a 53-week year
+  align: Alignment = :restated,  // which day of last year is a day's usual partner
 }
 
 CompareOptions is cli.Cli { store as "--store NAME", align as "--align" }
 
 data SalesOptions {
   by: Grouping = :period,        // what each row covers
-  align: Alignment = :restated,  // which weeks match after a 53-week year
+  align: Alignment = :restated,  // which day of last year is a day's usual partner
 }
 
 SalesOptions is cli.Cli { by as "--by", align as "--align" }

@@ -141,6 +141,62 @@ test "compare can match weeks by their numbers" with scenarios {
   })
 }
 
+fn rows_by_date(command: Str) -> List<Text> {
+  run_command("{command} --align same-date").stdout.lines()[1..].map(line => Text(line))
+}
+
+test "compare can match date for date" with scenarios {
+  with_tool(() => {
+    rows = rows_by_date("compare nrf.json 2025")
+    expect rows.size == 361
+    expect rows[..3] == [
+      "2025-02-02,1,1,,,none,no_date_last_year",
+      "2025-02-03,1,1,,,none,no_date_last_year",
+      "2025-02-04,1,1,,2024-02-04,date,",
+    ]
+    expect rows.last() == "2026-01-31,12,52,,2025-01-31,date,"
+    expect rows.has("2025-03-01,1,4,,2024-03-01,date,")
+    expect rows.has("2025-07-31,6,26,,2024-07-31,date,")
+    expect rows.has("2025-08-01,6,26,,,none,closed_last_year")
+  })
+}
+
+test "holidays and swaps go by the same dates" with scenarios {
+  with_tool(() => {
+    rows = rows_by_date("compare nrf.json 2025")
+    expect rows.has("2025-03-29,2,8,,2024-04-18,swap,")
+    expect rows.has("2025-03-31,2,9,,2024-04-20,swap,")
+    expect rows.has("2025-04-18,3,11,Good Friday,2024-03-29,holiday,")
+    expect rows.has("2025-07-04,5,22,Independence Day,2024-07-04,holiday,")
+    expect rows.has("2025-11-28,10,43,Black Friday,2024-11-29,holiday,")
+    expect rows.has("2025-11-29,10,43,,2024-11-27,swap,")
+  })
+}
+
+test "week 53 has a partner for as long as last year has its dates" with scenarios {
+  with_tool(() => {
+    expect rows_by_date("compare nrf.json 2023").last_items(7) == [
+      "2024-01-28,12,53,,2023-01-28,date,",
+      "2024-01-29,12,53,,,none,extra_week",
+      "2024-01-30,12,53,,,none,extra_week",
+      "2024-01-31,12,53,,,none,extra_week",
+      "2024-02-01,12,53,,,none,extra_week",
+      "2024-02-02,12,53,,,none,extra_week",
+      "2024-02-03,12,53,,,none,extra_week",
+    ]
+  })
+}
+
+test "a store's dates go by its own trading days" with scenarios {
+  with_tool(() => {
+    expect rows_by_date("compare chain.json 2025 --store South")[..3] == [
+      "2025-02-03,1,1,,,none,no_date_last_year",
+      "2025-02-04,1,1,,,none,closed_last_year",
+      "2025-02-05,1,1,,2024-02-05,date,",
+    ]
+  })
+}
+
 // This makes each choice that the example setup doesn't.
 const market_setup: Str = embed "../examples/market.json"
 
@@ -439,6 +495,26 @@ test "a day with no partner is new if the store wasn't settled on its usual one"
     rows = "West,2024-06-09,5 West,2024-06-10,22 West,2023-06-05,20"
     expect run_sales(rows, 2024, "--by year --align same-week", "june.json").stdout.lines()[1]
       == "2024,West,27.00,0.00,5.00,0.00,0.00,22.00,20.00,10.00"
+  })
+}
+
+test "sales can go date for date" with scenarios {
+  with_tool(() => {
+    rows = "North,2025-02-02,9 North,2025-03-01,165 North,2024-02-02,7 North,2024-03-01,150 "
+      + "North,2024-03-02,100"
+    expect run_sales(rows, 2025, "--align same-date").stdout.lines()[1]
+      == "1,North,174.00,0.00,0.00,9.00,0.00,165.00,150.00,10.00"
+    expect run_sales(rows, 2025).stdout.lines()[1]
+      == "1,North,174.00,0.00,0.00,0.00,9.00,165.00,100.00,65.00"
+  })
+}
+
+test "date for date, a store is new until the date that it was settled" with scenarios {
+  with_tool(() => {
+    write_file("at_once.json", chain_setup.replace(`"settling_days": 28,`, ""))
+    rows = "West,2025-03-03,5 West,2025-03-04,22 West,2024-03-04,20"
+    expect run_sales(rows, 2025, "--by year --align same-date", "at_once.json").stdout.lines()[1]
+      == "2025,West,27.00,0.00,5.00,0.00,0.00,22.00,20.00,10.00"
   })
 }
 

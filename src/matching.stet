@@ -17,10 +17,12 @@ pub data Window {
   last_start: Size,            // the last fiscal year's first day
   start: Size,                 // this year's first day
   usual_partners: List<Size>,  // one for each of this year's days, which two may share
+  usual_match: Match,          // how a day matches its usual partner
   // For each holiday, every day that it took place, even if that day counts as another.
   holiday_days: List<List<Int>>,
 }
-  where start + usual_partners.size == days.size,
+  where usual_match is :weekday | :date,
+    start + usual_partners.size == days.size,
     every i, usual in usual_partners { usual < start + i },
     every day in days {
       if day.holiday is some(index) { index < holiday_days.size }
@@ -30,6 +32,7 @@ pub type Match =
   | holiday  // the same holiday
   | weekday  // the same weekday of the matching week
   | swap     // a holiday took the usual partner, and left this day free
+  | date     // the same date
 
 pub type Reason =
   | closed
@@ -69,12 +72,13 @@ pub fn Window.first_choice(self, today: Size) -> Outcome<Size> {
       and @days[usual].holiday is none
       and @days[today].is_open
       and @days[usual].is_open {
-    result is :paired(:weekday, partner) and partner == usual
+    result == :paired(@usual_match, usual)
   }
 
   claim match result {
     :paired(:holiday, partner) => @is_match(partner, today)
-    :paired(:weekday, partner) => holiday is none and partner == usual and @is_in_last_year(usual)
+    :paired(:weekday | :date, _) =>
+      holiday is none and result == :paired(@usual_match, usual) and @is_in_last_year(usual)
     :paired(:swap, partner) => holiday is none
       and @is_in_last_year(usual)
       and @days[usual].holiday is not none
@@ -86,7 +90,7 @@ pub fn Window.first_choice(self, today: Size) -> Outcome<Size> {
   // reason given.
   claim match result {
     :paired(:swap, partner) => @trail_end(today, @days.size) == partner and is_near(partner, usual)
-    :paired(:holiday | :weekday, _) | :left_out(:closed) => true
+    :paired(:holiday | :weekday | :date, _) | :left_out(:closed) => true
     :left_out(:closed_last_year) => if holiday is none {
       @trail_end(today, @days.size) is some(free)
         and is_near(free, usual)
@@ -120,7 +124,7 @@ pub fn Window.first_choice(self, today: Size) -> Outcome<Size> {
     return :left_out(:holiday_last_year)
   }
 
-  @pair(:weekday, partner)
+  @pair(@usual_match, partner)
 }
 
 pub fn Window.usual_partner(self, today: Size) -> Size {

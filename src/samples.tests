@@ -159,6 +159,12 @@ pub fn trades_on(schedule: Schedule, day: Date) -> Bool {
 
 // A slow model of a day's usual partner.
 pub fn usual_partner(day: Date, calendar: Calendar, alignment: Alignment) -> Date {
+  if alignment == :same_date {
+    return Date.of(day.year - 1, day.month, day.day)
+      else Date.of(day.year - 1, 2, 28)
+      else panic("in range")
+  }
+
   follows_long_year = calendar.year(calendar.locate(day).year - 1).week_count == 53
   days_back = if alignment == :same_week and follows_long_year { 371 } else { 364 }
   day.plus_days(-days_back) else panic("in range")

@@ -64,8 +64,9 @@ pub proof fn spread_stays_right(
 
 // Whether two comparisons' terms only differ in what happens after the year.
 spec fn agree(a: Terms, b: Terms) -> Bool {
-  (a.last_years_first, a.first, a.last, a.gap) == (b.last_years_first, b.first, b.last, b.gap)
-    and a.gap is 364 | 371
+  (a.last_years_first, a.first, a.last) == (b.last_years_first, b.first, b.last)
+    and a.alignment == b.alignment
+    and (a.first - a.last_years_first) is 364 | 371
     and days.is_date(a.first)
     and days.is_date(a.last)
     and may_turn_out_as(a.schedule, b.schedule)
@@ -100,9 +101,9 @@ proof fn free_days_agree(a: Terms, b: Terms, day: Int, limit: Int) {
   claim a.free_day(day, limit) == b.free_day(day, limit)
   claim if a.free_day(day, limit) is some(free) { free <= a.last }
 
-  days_agree(a.schedule, b.schedule, day - a.gap, a.last)
-  takers_agree(a, b, day - a.gap)
-  if limit > 0 and a.taker_of(day - a.gap) is some(taker) {
+  days_agree(a.schedule, b.schedule, a.usual(day), a.last)
+  takers_agree(a, b, a.usual(day))
+  if limit > 0 and a.taker_of(a.usual(day)) is some(taker) {
     free_days_agree(a, b, taker, limit - 1)
   }
 }
