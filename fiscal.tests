@@ -14,6 +14,9 @@ test "a year can be built, spread over and compared by the public names alone" {
 
   // Fiscal 2023 had 53 weeks.
   expect compare(2024, nrf, store)[1].outcome != compare(2024, nrf, store, :same_week)[1].outcome
+  expect compare(2025, nrf, store, :same_date)[2].outcome == :left_out(:closed_last_year)
+  expect compare(2025, nrf, store, :same_date)[3].outcome
+    == :paired(:date, samples.date("2024-02-05"))
 }
 
 fn known_through(day: Str) -> HolidayRule {

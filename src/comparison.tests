@@ -148,6 +148,120 @@ test "a holiday that was hidden last time doesn't get the time before that" {
   expect outcome_on("2024-11-07", Schedule { holidays: [fair, easter] }) == "no_holiday_last_year"
 }
 
+fn by_date(text: Str, take holidays: List<Holiday> = [], take closures: List<Span> = []) -> Text {
+  outcome_on(text, Schedule { holidays, closures }, alignment: :same_date)
+}
+
+test "February 28 keeps its date, and the 29th only gets it if the 28th has no use for it" {
+  expect by_date("2024-02-28") == "date 2023-02-28"
+  expect by_date("2024-02-29") == "no_date_last_year"
+  expect by_date("2024-03-01") == "date 2023-03-01"
+  expect by_date("2025-02-28") == "date 2024-02-28"
+
+  expect by_date("2024-02-29", closures: [span("2024-02-28", "2024-02-28")]) == "date 2023-02-28"
+  expect by_date("2024-02-29", closures: [span("2023-02-28", "2023-02-28")]) == "closed_last_year"
+  expect by_date("2024-02-29", [fixed_holiday("Fair", 2, 28)]) == "holiday_last_year"
+}
+
+test "a leap day that starts its fiscal year gets February 28, and one that ends it doesn't" {
+  (weekday, outcome) = each((days.Weekday.wednesday, "date 2023-02-28"), (:thursday, "extra_week"))
+  year_end = YearEnd { rule: :last, weekday, month: 2 }
+  calendar = Calendar.new(Rules { year_end, named_for: :end, pattern: [13] })
+  expect outcome_on("2024-02-29", Schedule {}, calendar, :same_date) == outcome
+}
+
+test "a holiday that moves to February 28 leaves its date to the 29th, and not to a swap" {
+  moved = [sale("Sale", "2023-02-22", "2024-02-28")]
+  expect by_date("2024-02-29", moved) == "date 2023-02-28"
+  expect by_date("2024-02-22", moved) == "holiday_last_year"
+  expect by_date("2024-02-22", moved, [span("2024-02-29", "2024-02-29")]) == "swap 2023-02-28"
+}
+
+// A slow model of `same_date`, from the words of the ticket and NOTES.md. It hands out last year's
+// days to the ordinary trading days one at a time, and leaves the swaps until last.
+fn model_by_date(year: Int, calendar: Calendar, schedule: Schedule) -> Map<Date, Outcome<Date>> {
+  (this_year, last_year) = (calendar.year(year).dates, calendar.year(year - 1).dates)
+  ordinary = this_year.first.through(this_year.last)
+    .filter(day => trades_on(schedule, day) and holiday_on(schedule, day) is none)
+
+  var outcomes = Map<Date, Outcome<Date>>(), used = Set<Date>()
+  for is_swap in [false, true] {
+    for day in ordinary {
+      usual = usual_partner(day, calendar, :same_date)
+      if is_swap != (holiday_on(schedule, usual) is not none) { continue }
+
+      missing: matching.Reason = if is_swap { :holiday_last_year } else { :no_date_last_year }
+      free = model_free_day(usual, year, calendar, schedule)
+      outcomes[day] = match free {
+        _ if not last_year.has(usual) =>
+          :left_out(if calendar.locate(day).week == 53 { :extra_week } else { :no_date_last_year })
+        none => :left_out(missing)
+        some(partner) if time.days_between(usual, partner).abs() > 28 => :left_out(missing)
+        some(partner) if not trades_on(schedule, partner) => :left_out(:closed_last_year)
+        some(partner) if used.has(partner) => :left_out(missing)
+        some(partner) => :paired(if is_swap { :swap } else { :date }, partner)
+      }
+
+      if outcomes[day] is :paired(_, partner) { used.add(partner) }
+    }
+  }
+
+  outcomes
+}
+
+// Follows holidays from a day of last year to an ordinary one. Each takes place just twice.
+fn model_free_day(usual: Date, year: Int, calendar: Calendar, schedule: Schedule) -> Date? {
+  var day = usual, seen = Set<Date>()
+  while calendar.locate(day).year == year - 1 and seen.add(day) {
+    holiday = schedule.holidays.first_where(one => falls_on(one, day)) else return day
+    :listed(listed) = holiday.on else panic("it's a sale")
+    moved = listed.dates[1]
+    if day == moved or calendar.locate(moved).year != year { return none }
+    if holiday_on(schedule, moved) != holiday.name { return none }
+    day = usual_partner(moved, calendar, :same_date)
+  }
+
+  none
+}
+
+// One of the days from February 26 on, which are few so that holidays often share or trade them.
+type LeapWeekDay = Int where 0 <= it <= 5
+
+fn leap_week_date(year: Int, day: LeapWeekDay) -> Date {
+  date("{year}-02-26").plus_days(day) else panic("in range")
+}
+
+test "around a leap day, dates and swaps agree with handing out one day at a time" (
+  weekday: days.Weekday,
+  rule: year_end.Rule,
+  ends_in_february: Bool,
+  moves: [(LeapWeekDay, LeapWeekDay)?; 3],
+  closures: [LeapWeekDay?; 2],
+) {
+  year = each(2024, 2025)
+  year_end = YearEnd { rule, weekday, month: if ends_in_february { 2 } else { 12 } }
+  calendar = Calendar.new(Rules { year_end, named_for: :end, pattern: [13] })
+
+  var holidays = List<Holiday>(), closed_days = List<Span>()
+  for i, move in moves {
+    (from, to) = move else continue
+    holidays.push(ended_holiday("Sale {i}", [
+      leap_week_date(year - 1, from),
+      leap_week_date(year, to),
+    ]))
+  }
+
+  for i, closure in closures {
+    day = leap_week_date(year - i, closure else continue)
+    closed_days.push(Span { first: day, last: day })
+  }
+
+  schedule = Schedule { holidays, closures: closed_days }
+  ordinary = compare(year, calendar, schedule, :same_date)
+    .filter(day => day.holiday is none and day.outcome != :left_out(:closed))
+  expect Map.of(ordinary, day => (day.date, day.outcome)) == model_by_date(year, calendar, schedule)
+}
+
 test "a year whose past is before the year 0 is refused" {
   expect compare(1, nrf(), Schedule {}) fails :year_out_of_range(1)
   expect compare(each(2, 9998), nrf(), Schedule {}, each(Alignment.all)) succeeds

@@ -1,5 +1,6 @@
 // These tests run the real main on a simulated machine.
 import server/scenarios { CommandResult, run_command, start_command, write_file }
+import ./samples
 
 const example_setup: Str = embed "../examples/nrf.json"
 const chain_setup: Str = embed "../examples/chain.json"
@@ -515,6 +516,27 @@ test "date for date, a store is new until the date that it was settled" with sce
     rows = "West,2025-03-03,5 West,2025-03-04,22 West,2024-03-04,20"
     expect run_sales(rows, 2025, "--by year --align same-date", "at_once.json").stdout.lines()[1]
       == "2025,West,27.00,0.00,5.00,0.00,0.00,22.00,20.00,10.00"
+  })
+}
+
+test "sales goes by the partners that compare gives a store, in a leap year too" with scenarios {
+  with_tool(() => {
+    (align, year) = (each("restated", "same-week", "same-date"), each(2024, 2025))
+    compared = run_command("compare chain.json {year} --store South --align {align}").stdout
+
+    // Each day sells its own number, so that a wrong partner shows.
+    first = samples.date("2023-01-01")
+    rows = List.filled_by(1200, i => "South,{first.plus_days(i) else panic("in range")},{i}")
+    var like_for_like = 0, last_year = 0
+    for line in compared.lines()[1..] {
+      cells = line.split(',').list()
+      if cells[4].is_empty() { continue }
+      like_for_like += time.days_between(first, samples.date(cells[0]))
+      last_year += time.days_between(first, samples.date(cells[4]))
+    }
+
+    report = run_sales(rows.join(" "), year, "--by year --align {align}").stdout
+    expect report.lines()[1].split(',').list()[7..9] == ["{like_for_like}.00", "{last_year}.00"]
   })
 }
 
