@@ -265,7 +265,8 @@ pub fn Window.outcomes(self) -> List<Outcome<Size>> {
   claim result.size == @days.size - @start
   claim are_distinct(result)
 
-  share_out(List.filled_by(@days.size - @start, i => @first_choice(@start + i)), @days.size)
+  choices = List.filled_by(@days.size - @start, i => @first_choice(@start + i))
+  if @usual_match == :date { share_out(choices, @days.size) } else { choices }
 }
 
 // Gives each partner to just one of the days that chose it. A usual partner goes before a swap, and
