@@ -3,10 +3,10 @@ part comparison_proofs
 
 import time { Date }
 import ./calendar { Calendar, Problem }
-import ./comparison_rules { Terms, uses_no_day_twice }
+import ./comparison_rules { Terms, a_year_before, uses_no_day_twice }
 import ./days { Span }
 import ./holidays { Holiday }
-import ./matching { Outcome, Window, year_and_a_half }
+import ./matching { Outcome, Window, beats, is_beaten, lost, year_and_a_half }
 import ./schedule { Schedule }
 
 // Which days match. The first two only differ in the year after a 53-week year.
@@ -61,10 +61,7 @@ pub fn compare(
 
   prove describes(window, terms)
   outcomes = window.outcomes()
-  prove every outcome in outcomes {
-    if outcome is :paired(_, partner) { partner < window.days.size }
-  }
-
+  spec choices = window.first_choices()
   compared = List.filled_by(outcomes.size, i => ComparedDay {
     date: dates.date_at(window.start + i),
     holiday: window.days[window.start + i].holiday.map(index => schedule.holidays[index].name),
@@ -77,7 +74,7 @@ pub fn compare(
 
   prove every i, day in compared { is_dated(day, window.start + i, outcomes[i], terms) }
   prove every i, day in compared { terms.is_fair(day) and terms.is_right(day) } by {
-    outcome_follows_the_rules(window, terms, window.start + i, outcomes[i], day)
+    outcome_follows_the_rules(window, terms, choices, i, outcomes[i], day)
   }
 
   compared
@@ -85,11 +82,24 @@ pub fn compare(
 
 // Returns how far back the usual partner is, for the day that's `index` days into the year.
 fn days_back(year: Span, index: Size, alignment: Alignment, last_years_weeks: Int) -> Int {
+  spec day = year.first.day_number() + index
+
+  require index < year.day_count(), last_years_weeks is 52 | 53
+  proved require days.is_date(day - 546)
+  claim never panics
+  claim 364 <= result <= 371
+  claim result == match alignment {
+    :restated => 364
+    :same_week => 7 * last_years_weeks
+    :same_date => day - a_year_before(day)
+  }
+
   match alignment {
     :restated => 7 * 52
     :same_week => 7 * last_years_weeks
     :same_date => {
       date = year.date_at(index)
+      proof is_twelve_months_back(date)
       time.days_between(date.plus_months(-12) else panic("a compared year has a past"), date)
     }
   }

@@ -30,6 +30,7 @@ spec fn describes(window: Window, terms: Terms) -> Bool {
 // Whether `day` is the outcome of the index `today`, with dates in place of indexes.
 spec fn is_dated(day: ComparedDay, today: Int, outcome: Outcome<Size>, terms: Terms) -> Bool {
   day.date.day_number() == origin(terms) + today
+    and day.usual_partner.day_number() == terms.usual(origin(terms) + today)
     and day.holiday == terms.schedule.holiday_on(origin(terms) + today)
       .map(index => terms.schedule.holidays[index].name)
     and match outcome {
@@ -62,7 +63,9 @@ proof fn trails_agree(window: Window, terms: Terms, day: Int, limit: Int) {
     == window.trail_end(day, limit).map(free => origin(terms) + free)
 
   usual = window.usual_partner(day)
-  if limit > 0 and usual < window.start and window.days[usual].holiday is not none {
+  if limit > 0
+      and window.last_start <= usual < window.start
+      and window.days[usual].holiday is not none {
     if terms.taker_of(origin(terms) + usual) is some(taker) {
       last_times_agree(window, terms, usual, taker - origin(terms))
     }
@@ -71,21 +74,117 @@ proof fn trails_agree(window: Window, terms: Terms, day: Int, limit: Int) {
   }
 }
 
-proof fn outcome_follows_the_rules(
+// The rules' date a year earlier is the standard library's.
+proof fn is_twelve_months_back(date: Date) {
+  require days.is_date(date.day_number() - 366)
+
+  claim date.plus_months(-12) is some(earlier)
+    and earlier.day_number() == a_year_before(date.day_number())
+
+  days.agrees_with_dates(date)
+  if date.plus_months(-12) is some(earlier) { days.agrees_with_dates(earlier) }
+}
+
+spec fn are_first_choices(window: Window, choices: [Outcome<Size>]) -> Bool {
+  choices.size == window.days.size - window.start and every i, choice in choices {
+    window.first_choice(window.start + i) returns _
+      and window.first_choice(window.start + i) == choice
+  }
+}
+
+// An ordinary day's first choice is the day that the rules say it wants.
+proof fn wants_agree(
   window: Window,
   terms: Terms,
   today: Size,
+  choice: Outcome<Size>,
+  partner: Int,
+) {
+  require describes(window, terms), window.start <= today < window.days.size
+  require window.first_choice(today) returns _, window.first_choice(today) == choice
+
+  claim terms.wants(origin(terms) + today, origin(terms) + partner)
+    == (choice is :paired(how, chosen) and how != :holiday and chosen == partner)
+  claim if choice is :paired(how, chosen) {
+    chosen < today
+      and (how == :holiday) == (window.days[chosen].holiday is not none)
+      and if how == :holiday {
+        window.is_last_time(chosen, today)
+      } else {
+        (how == :swap) == terms.needs_swap(origin(terms) + today)
+      }
+  }
+
+  trails_agree(window, terms, today, window.days.size)
+}
+
+// A holiday is never beaten to its partner, and an ordinary day is just when it has to give way.
+proof fn rivals_agree(
+  window: Window,
+  terms: Terms,
+  choices: [Outcome<Size>],
+  i: Int,
+  partner: Int,
+) {
+  spec today = terms.first + i
+
+  require describes(window, terms), are_first_choices(window, choices), 0 <= i < choices.size
+  require choices[i] is :paired(_, chosen) and chosen == partner
+  require terms.alignment == :same_date
+
+  claim is_beaten(choices, i)
+    == (choices[i] is not :paired(:holiday, _) and terms.gives_way(today, origin(terms) + partner))
+
+  wants_agree(window, terms, window.start + i, choices[i], partner)
+  prove every other in terms.first..terms.last + 1 {
+    beats(choices, other - terms.first, i)
+      == (choices[i] is not :paired(:holiday, _)
+        and terms.wants(other, origin(terms) + partner)
+        and terms.goes_before(other, today))
+  } by {
+    wants_agree(window, terms, other - origin(terms), choices[other - terms.first], partner)
+  }
+
+  prove every at in 0..choices.size {
+    if beats(choices, at, i) {
+      choices[i] is not :paired(:holiday, _)
+        and terms.wants(terms.first + at, origin(terms) + partner)
+        and terms.goes_before(terms.first + at, today)
+    }
+  } by {
+    wants_agree(window, terms, window.start + at, choices[at], partner)
+  }
+}
+
+proof fn outcome_follows_the_rules(
+  window: Window,
+  terms: Terms,
+  choices: [Outcome<Size>],
+  i: Size,
   outcome: Outcome<Size>,
   day: ComparedDay,
 ) {
-  require describes(window, terms), window.start <= today < window.days.size
-  require window.first_choice(today) returns _, window.first_choice(today) == outcome
+  spec today = window.start + i
+
+  require describes(window, terms), are_first_choices(window, choices), i < choices.size
+  require outcome
+    == if terms.alignment == :same_date and is_beaten(choices, i) {
+      lost(choices[i])
+    } else {
+      choices[i]
+    }
+
   require is_dated(day, today, outcome, terms)
 
   claim terms.is_fair(day)
   claim terms.is_right(day)
 
   trails_agree(window, terms, today, window.days.size)
+  if terms.alignment == :same_date and choices[i] is :paired(_, partner) {
+    rivals_agree(window, terms, choices, i, partner)
+    is_twelve_months_back(day.date)
+  }
+
   prove every earlier in 0..today {
     window.is_last_time(earlier, today)
       == terms.is_last_time(origin(terms) + earlier, origin(terms) + today)

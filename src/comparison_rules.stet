@@ -44,8 +44,11 @@ pub spec fn Terms.usual(self, day: Int) -> Int {
 pub spec fn a_year_before(day: Int) -> Int {
   opaque
 
+  claim (day - result) is 365 | 366
+
   if not days.is_date(day) { return day - 365 }
   date = Date.from_day_number(day)
+  proof days.agrees_with_dates(date)
   days_left = time.days_in_month(date.year - 1, date.month) - date.day
   days.month_end(date.year - 1, date.month) - max(days_left, 0)
 }
@@ -153,12 +156,16 @@ internal spec fn Terms.near_free_day(self, day: Int) -> Int? {
 }
 
 // Only with `same_date` can two days want one partner, since February 28 and 29 have the same usual
-// one. A day that needs no swap goes first, and otherwise the earlier day does.
+// one. No day is used twice, so one of them has to give way.
 internal spec fn Terms.gives_way(self, today: Int, partner: Int) -> Bool {
-  @alignment == :same_date and any other in @first..@last + 1 {
-    @wants(other, partner)
-      and if @needs_swap(other) == @needs_swap(today) { other < today } else { @needs_swap(today) }
-  }
+  @alignment == :same_date
+    and @schedule.trades_on(partner)
+    and any other in @first..@last + 1 { @wants(other, partner) and @goes_before(other, today) }
+}
+
+// A day that needs no swap goes first, and otherwise the earlier day does.
+internal spec fn Terms.goes_before(self, a: Int, b: Int) -> Bool {
+  if @needs_swap(a) == @needs_swap(b) { a < b } else { @needs_swap(b) }
 }
 
 // Whether an ordinary day would be paired with `partner`, if no other day wanted it.

@@ -16,7 +16,7 @@ pub data Window {
   days: List<StoreDay>,
   last_start: Size,            // the last fiscal year's first day
   start: Size,                 // this year's first day
-  usual_partners: List<Size>,  // one for each of this year's days, which two may share
+  usual_partners: List<Size>,  // one for each of this year's days. Two dates may share one
   usual_match: Match,          // how a day matches its usual partner
   // For each holiday, every day that it took place, even if that day counts as another.
   holiday_days: List<List<Int>>,
@@ -24,6 +24,7 @@ pub data Window {
   where usual_match is :weekday | :date,
     start + usual_partners.size == days.size,
     every i, usual in usual_partners { usual < start + i },
+    usual_match == :date or every i, usual in usual_partners { usual == usual_partners[0] + i },
     every day in days {
       if day.holiday is some(index) { index < holiday_days.size }
     }
@@ -82,7 +83,7 @@ pub fn Window.first_choice(self, today: Size) -> Outcome<Size> {
     :paired(:swap, partner) => holiday is none
       and @is_in_last_year(usual)
       and @days[usual].holiday is not none
-      and @is_freed_for(partner, today)
+      and (@usual_match == :date or @is_freed_for(partner, today))
     :left_out(reason) => (reason == :closed) == not @days[today].is_open
   }
 
@@ -208,15 +209,17 @@ internal fn Window.next_time(self, earlier: Size) -> Size? {
 // may have been a holiday too, as around Christmas, so this follows the trail to an ordinary day.
 fn Window.freed_day(self, today: Size) -> Size? {
   require @start <= today < @days.size, @days[today].holiday is none
-  claim if result is some(free) {
-    @is_in_last_year(free) and @days[free].holiday is none and @is_freed_for(free, today)
-  }
+  claim if result is some(free) { @is_in_last_year(free) and @days[free].holiday is none }
 
+  claim if result is some(free) and @usual_match == :weekday { @is_freed_for(free, today) }
   claim result == @trail_end(today, @days.size)
 
   var day = today
   for steps in 0..@days.size {
-    invariant every limit in steps..@days.size + 1 { @trail_start(day, limit) == today }
+    invariant if @usual_match == :weekday {
+      every limit in steps..@days.size + 1 { @trail_start(day, limit) == today }
+    }
+
     invariant @start <= day < @days.size
     invariant @trail_end(day, @days.size - steps) == @trail_end(today, @days.size)
 
@@ -243,11 +246,11 @@ pub spec fn Window.trail_end(self, day: Int, limit: Int) -> Int? {
   @trail_end(try @next_time(usual), limit - 1)
 }
 
-// How far back the first day's usual partner is.
+// How far back every day's usual partner is, when weekdays match.
 spec fn Window.gap(self) -> Int { @start - (@usual_partners.first() else 0) }
 
-// Follows a trail backward for at most `limit` steps. There's only one way back, which is why two
-// days never get the same free day.
+// Follows a trail backward for at most `limit` steps. When weekdays match there's only one way
+// back, which is why two days never get the same free day.
 spec fn Window.trail_start(self, day: Int, limit: Int) -> Int {
   decreases limit
 
@@ -260,20 +263,55 @@ pub spec fn Window.is_freed_for(self, free: Int, today: Int) -> Bool {
   @trail_start(free + @gap(), @days.size) == today
 }
 
+// Returns the first choice of each of this year's days.
+pub fn Window.first_choices(self) -> List<Outcome<Size>> {
+  claim never panics
+  claim result.size == @days.size - @start
+  claim every i, choice in result { choice == @first_choice(@start + i) }
+  claim are_below(result, @days.size)
+  claim if @usual_match == :weekday { are_distinct(result) }
+
+  List.filled_by(@days.size - @start, i => @first_choice(@start + i))
+}
+
 // Returns the outcome of each of this year's days.
 pub fn Window.outcomes(self) -> List<Outcome<Size>> {
-  claim result.size == @days.size - @start
+  claim if @usual_match == :date {
+    are_shared_out(@first_choices(), result)
+  } else {
+    result == @first_choices()
+  }
+
+  claim are_below(result, @days.size)
   claim are_distinct(result)
 
-  choices = List.filled_by(@days.size - @start, i => @first_choice(@start + i))
+  choices = @first_choices()
   if @usual_match == :date { share_out(choices, @days.size) } else { choices }
 }
 
 // Gives each partner to just one of the days that chose it. A usual partner goes before a swap, and
 // otherwise the earlier day goes first.
 fn share_out(choices: [Outcome<Size>], day_count: Size) -> List<Outcome<Size>> {
+  proved require are_below(choices, day_count)
+  claim are_shared_out(choices, result)
+  claim are_below(result, day_count)
+  claim are_distinct(result)
+
   var winners: List<Size?> = List.filled(day_count, none)
   for i, choice in choices {
+    invariant winners.size == day_count
+    invariant every day, winner in winners {
+      if winner is some(at) {
+        at < i and choices[at] is :paired(_, wanted) and wanted == day
+      }
+    }
+
+    invariant every other in 0..i {
+      if choices[other] is :paired(_, wanted) {
+        winners[wanted] is some(at) and (at == other or beats(choices, at, other))
+      }
+    }
+
     :paired(how, partner) = choice else continue
     is_taken = winners[partner] is some(winner)
       and (how == :swap or choices[winner] is not :paired(:swap, _))
@@ -285,6 +323,37 @@ fn share_out(choices: [Outcome<Size>], day_count: Size) -> List<Outcome<Size>> {
     :paired(_, partner) if winners[partner] != i => :left_out(:no_date_last_year)
     else => choices[i]
   })
+}
+
+// Whether two days chose the same partner, and the one at `a` goes first.
+pub spec fn beats(choices: [Outcome<Size>], a: Int, b: Int) -> Bool {
+  0 <= a < choices.size
+    and 0 <= b < choices.size
+    and choices[a] is :paired(how_a, partner_a)
+    and choices[b] is :paired(how_b, partner_b)
+    and partner_a == partner_b
+    and if (how_a == :swap) == (how_b == :swap) { a < b } else { how_b == :swap }
+}
+
+pub spec fn is_beaten(choices: [Outcome<Size>], at: Int) -> Bool {
+  any other in 0..choices.size { beats(choices, other, at) }
+}
+
+// A day keeps its choice unless it's beaten to it.
+pub spec fn are_shared_out(choices: [Outcome<Size>], outcomes: [Outcome<Size>]) -> Bool {
+  outcomes.size == choices.size and every i, choice in choices {
+    outcomes[i] == if is_beaten(choices, i) { lost(choice) } else { choice }
+  }
+}
+
+pub spec fn lost(choice: Outcome<Size>) -> Outcome<Size> {
+  :left_out(if choice is :paired(:swap, _) { :holiday_last_year } else { :no_date_last_year })
+}
+
+pub spec fn are_below(outcomes: [Outcome<Size>], day_count: Int) -> Bool {
+  every outcome in outcomes {
+    if outcome is :paired(_, partner) { partner < day_count }
+  }
 }
 
 // No day is used twice.

@@ -108,6 +108,31 @@ proof fn free_days_agree(a: Terms, b: Terms, day: Int, limit: Int) {
   }
 }
 
+proof fn rivals_agree(a: Terms, b: Terms, day: Int, partner: Int) {
+  require agree(a, b), a.first <= day <= a.last
+
+  claim a.wants(day, partner) == b.wants(day, partner)
+  claim a.needs_swap(day) == b.needs_swap(day)
+
+  free_days_agree(a, b, day, a.step_limit())
+  days_agree(a.schedule, b.schedule, day, a.last)
+  days_agree(a.schedule, b.schedule, a.usual(day), a.last)
+  if partner <= a.last { days_agree(a.schedule, b.schedule, partner, a.last) }
+}
+
+proof fn giving_way_agrees(a: Terms, b: Terms, today: Int, partner: Int) {
+  require agree(a, b), a.first <= today <= a.last, partner <= a.last
+
+  claim a.gives_way(today, partner) == b.gives_way(today, partner)
+
+  days_agree(a.schedule, b.schedule, partner, a.last)
+  prove every day in a.first..a.last + 1 {
+    a.wants(day, partner) == b.wants(day, partner) and a.needs_swap(day) == b.needs_swap(day)
+  } by {
+    rivals_agree(a, b, day, partner)
+  }
+}
+
 pub proof fn comparison_stays_right(day: ComparedDay, a: Terms, b: Terms) {
   spec today = day.date.day_number()
 
@@ -125,4 +150,6 @@ pub proof fn comparison_stays_right(day: ComparedDay, a: Terms, b: Terms) {
   }
 
   free_days_agree(a, b, today, a.step_limit())
+  giving_way_agrees(a, b, today, a.usual(today))
+  if a.near_free_day(today) is some(free) { giving_way_agrees(a, b, today, free) }
 }
