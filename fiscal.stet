@@ -129,6 +129,12 @@ pub fn compare(
     every day in result { terms.is_fair(day) and terms.is_right(day) }
   }
 
+  claim if succeeds {
+    every day in result { terms.loses_no_date(day) }
+  } by {
+    comparison.no_date_is_lost(day, terms)
+  }
+
   // It stays right, whatever the listed holidays do once their lists have run out.
   claim if succeeds {
     every actual: Schedule {

@@ -192,3 +192,36 @@ proof fn outcome_follows_the_rules(
     last_times_agree(window, terms, earlier, today)
   }
 }
+
+// Only February 29 has the same usual partner as a day before it.
+proof fn only_leap_days_repeat(earlier: Date, later: Date) {
+  require earlier.day_number() < later.day_number(), days.is_date(earlier.day_number() - 366)
+
+  claim if a_year_before(earlier.day_number()) == a_year_before(later.day_number()) {
+    later.month == 2 and later.day == 29
+  }
+
+  is_twelve_months_back(earlier)
+  is_twelve_months_back(later)
+}
+
+pub proof fn no_date_is_lost(day: ComparedDay, terms: Terms) {
+  spec today = day.date.day_number()
+
+  require terms.first <= today <= terms.last, terms.is_right(day)
+  require (terms.first - terms.last_years_first) is 364 | 371, days.is_date(terms.first - 546)
+
+  claim terms.loses_no_date(day)
+
+  prove every other in terms.first..today {
+    if terms.wants(other, terms.usual(today)) and not terms.needs_swap(other) {
+      terms.usual(other) == terms.usual(today)
+    }
+  }
+
+  prove every other in terms.first..today {
+    if a_year_before(other) == a_year_before(today) { day.date.month == 2 and day.date.day == 29 }
+  } by {
+    only_leap_days_repeat(Date.from_day_number(other), day.date)
+  }
+}

@@ -89,6 +89,16 @@ pub spec fn Terms.is_fair(self, day: ComparedDay) -> Bool {
     and (how != :date or (partner.year == day.date.year - 1 and partner.month == day.date.month))
 }
 
+// Giving way mustn't cost a payday its match. If last year has a day's date, it's never said to
+// have none. February 29 is the one day whose usual partner isn't its own date.
+pub spec fn Terms.loses_no_date(self, day: ComparedDay) -> Bool {
+  opaque
+
+  if day.outcome is not :left_out(:no_date_last_year) { return true }
+  is_leap_day = day.date.month == 2 and day.date.day == 29
+  @alignment == :same_date and (is_leap_day or day.usual_partner.day_number() < @last_years_first)
+}
+
 // What a holiday may count as last year: the last fiscal year, or else 50 to 55 weeks ago.
 internal spec fn Terms.is_from_last_year(self, earlier: Int, today: Int) -> Bool {
   @is_in_last_year(earlier) or 7 * 50 <= today - earlier <= 7 * 55
