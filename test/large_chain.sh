@@ -38,8 +38,8 @@ awk 'BEGIN {
 }' > sales.csv
 
 # Prints each column's total, once the rows have been checked.
-for by in week period year; do
-  timeout 30 "$PROGRAM" sales chain.json 2025 sales.csv --by "$by" > out
+totals() {
+  timeout 30 "$PROGRAM" sales chain.json 2025 sales.csv "$@" > out
   tr -d . < out | awk -F, 'NR > 1 {
     if ($3 != $4 + $5 + $6 + $7 + $8) { print "columns: " $0 > "/dev/stderr"; exit 1 }
     for (c = 3; c <= 9; c++) {
@@ -47,9 +47,13 @@ for by in week period year; do
       if ($c != stores[c]) { print "stores: " $0 > "/dev/stderr"; exit 1 }
       total[c] += $c; stores[c] = 0
     }
-  } END { for (c = 3; c <= 9; c++) printf "%.0f\n", total[c] }' > "$by"
-done
+  } END { for (c = 3; c <= 9; c++) printf "%.0f\n", total[c] }'
+}
 
-cmp week year
-cmp period year
-[ "$(sed -n 1p year)" = "$(cat sold)" ] || { echo "sold $(cat sold), but got $(cat year)"; exit 1; }
+for align in restated same-date; do
+  for by in week period year; do totals --by "$by" --align "$align" > "$by"; done
+
+  cmp week year
+  cmp period year
+  [ "$(sed -n 1p year)" = "$(cat sold)" ] || { echo "sold $(cat sold), but got $(cat year)"; exit 1; }
+done
