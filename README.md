@@ -13,6 +13,7 @@ trading day with a fair day from last year, and reports a chain's like-for-like 
     tmp/fiscal spread examples/nrf.json examples/amounts.csv
     tmp/fiscal compare examples/nrf.json 2025 --period 3
     tmp/fiscal compare examples/nrf.json 2024 --align same-week
+    tmp/fiscal compare examples/nrf.json 2025 --align same-date
     tmp/fiscal compare examples/chain.json 2025 --store South
     tmp/fiscal sales examples/chain.json 2025 examples/sales.csv --by week
 
@@ -82,18 +83,36 @@ Each day on which the store trades gets a row, such as these:
     2025-04-18,3,11,Good Friday,2024-03-29,holiday,
     2025-07-31,6,26,,,none,closed_last_year
 
+`--align` says which day is a day's usual partner:
+
+| Alignment | The usual partner is |
+|-|-|
+| `restated`, the default | the same weekday, 364 days earlier |
+| `same-week` | the same weekday of the week with the same number, so 371 days earlier after a 53-week year |
+| `same-date` | the same date a year earlier, or that month's last day if it has no such date. It suits a store that follows paydays |
+
 | Match | The day from last year is |
 |-|-|
 | `holiday` | the same holiday |
-| `weekday` | the same weekday, 364 days earlier, or with `--align same-week` in the week with the same number |
+| `weekday` | the usual partner |
+| `date` | the usual partner, with `same-date` |
 | `swap` | the day that a holiday left free when it took this day's usual partner. It may be another weekday, and is at most 28 days from the usual partner, however many holidays lead there |
-| `none` | missing. The reason is `closed_last_year`, `extra_week`, `no_holiday_last_year` (also if that day counted as another holiday), or `holiday_last_year` if the usual partner was a holiday that left no day free within 28 days, whether or not the store traded on a day further off |
+| `none` | missing. The reason is `closed_last_year`, `extra_week`, `no_date_last_year`, `no_holiday_last_year` (also if that day counted as another holiday), or `holiday_last_year` if the usual partner was a holiday that left no day free within 28 days, whether or not the store traded on a day further off |
+
+An ordinary day whose usual partner isn't in the last fiscal year has no partner. Its reason is
+`extra_week` in week 53, and otherwise `no_date_last_year`, as for the first day or two of most years
+with `same-date`.
+
+With `same-date`, February 28 and 29 have the same usual partner, but no day is used twice. If two
+days want one partner, a `date` match goes before a swap, and otherwise the earlier day goes first. So
+the 29th has `no_date_last_year` if the 28th took that day, and a swap that loses has
+`holiday_last_year`.
 
 ### Like-for-like sales
-`sales SETUP YEAR SALES [--by week|period|year] [--align restated|same-week]` reads a file with the
-columns `store,date,amount`, whose amounts are written as for `spread`. Its rows come in any order,
-from any years, and those for the same store and date add up. A day with no row is unknown, while
-one with 0.00 is known.
+`sales SETUP YEAR SALES [--by week|period|year] [--align restated|same-week|same-date]` reads a file
+with the columns `store,date,amount`, whose amounts are written as for `spread`. Its rows come in any
+order, from any years, and those for the same store and date add up. A day with no row is unknown,
+while one with 0.00 is known.
 
 Each period (or week, or the year) has a row for each store with a known day in it, in the setup's
 order, and then one for the whole chain:
@@ -103,8 +122,8 @@ order, and then one for the whole chain:
     1,South,387.00,7.00,0.00,50.00,0.00,330.00,400.00,-17.50
     1,,557.00,7.00,0.00,50.00,60.00,440.00,500.00,-12.00
 
-A store's days have the partners that `compare --store` gives. Every sale of the fiscal year counts
-in `sales`, and in the first of these that fits:
+A store's days have the partners that `compare --store` gives with the same alignment. Every sale of
+the fiscal year counts in `sales`, and in the first of these that fits:
 
 | Column | When |
 |-|-|
@@ -124,7 +143,9 @@ the year, or if a sum is too large to give exactly.
 ## The library
 Add it to a project with `stet add PATH/TO/THIS/FOLDER shop/fiscal`. [fiscal.stet](fiscal.stet) lists
 what it offers, and [examples/demo.stet](examples/demo.stet) is a longer example. `spread` and
-`compare` fail with a `RanOut` if a holiday's list has run out.
+`compare` fail with a `RanOut` if a holiday's list has run out. `compare` and `sales_report` take an
+`Alignment`, which is `:restated`, `:same_week` or `:same_date`, and each compared day has its
+`usual_partner`.
 
 A `Chain` lists its stores, and `chain.schedule_of(store)` is the schedule to give those two.
 `sales_report` returns a `Section` for every week or period, whose figures are none where no day is
@@ -178,14 +199,18 @@ Spreading:
 Comparing:
 - A year is refused if, and only if, it ends after a holiday's `through`, or needs a date outside
   the years 0 to 9999.
-- A comparison has every date of the fiscal year, in order, each with the holiday that it counts as.
+- A comparison has every date of the fiscal year, in order, each with the holiday that it counts as
+  and its usual partner.
 - No day from last year is used twice, and the store traded on both days of every pair.
 - A holiday is paired only with the last time that it took place, and only if that was last year:
   in the last fiscal year and within 546 days, or else 50 to 55 weeks earlier. It always is, if the
   store traded on both days and both count as that holiday.
 - An ordinary day is paired only with an ordinary day of the last fiscal year. That's its usual
   partner under the alignment, or its swap if that partner was a holiday and the swap is within 28
-  days of it. It always is, if there's such a day and the store traded on both.
+  days of it. It always is, if there's such a day and the store traded on both, except that with
+  `same-date` it gives way to a day that wants the same partner and goes before it.
+- A `date` match is in the same month of the calendar year before. February 29 is the only day that
+  can have `no_date_last_year` though its usual partner is in the last fiscal year.
 - A day with no partner has the right reason.
 
 A spread or a comparison that you're given stays right, whatever a listed holiday does after its
@@ -196,7 +221,8 @@ Like-for-like sales:
   or one of the report's own sums is too large.
 - It has each week or period in order, or the year. A store has figures for one just if a day in it
   is known, and the chain just if a store does.
-- Each column is what the rules above give, by the partners that `compare` gives that store.
+- Each column is what the rules above give, by the partners that `compare` gives that store with the
+  same alignment.
 - No sale is lost or counted twice. A row's `sales` is all that its store, or the chain, sold on its
   dates, and its five columns add up to that. In every column, stores add up to the chain, and weeks
   to their period and year.
@@ -222,7 +248,7 @@ Only tested:
 - Which piece gets an odd cent, and so that a refund mirrors its charge.
 - What a refusal says, and how growth is printed.
 - All that the command adds: reading the files, and so that an amount is booked as it's written,
-  `--period`, `--store`, printing the tables and the exit codes.
+  `--period`, `--store`, `--align`, printing the tables and the exit codes.
 
 Checked at run time, when the value is made: that a span doesn't end before it starts, that holidays
 have different names that aren't blank, and so do stores, that listed dates are in order and more than
