@@ -81,7 +81,6 @@ proof fn is_twelve_months_back(date: Date) {
   claim date.plus_months(-12) is some(earlier)
     and earlier.day_number() == a_year_before(date.day_number())
 
-  days.agrees_with_dates(date)
   if date.plus_months(-12) is some(earlier) { days.agrees_with_dates(earlier) }
 }
 
@@ -135,7 +134,6 @@ proof fn rivals_agree(
   claim is_beaten(choices, i)
     == (choices[i] is not :paired(:holiday, _) and terms.gives_way(today, origin(terms) + partner))
 
-  wants_agree(window, terms, window.start + i, choices[i], partner)
   prove every other in terms.first..terms.last + 1 {
     beats(choices, other - terms.first, i)
       == (choices[i] is not :paired(:holiday, _)
@@ -143,16 +141,6 @@ proof fn rivals_agree(
         and terms.goes_before(other, today))
   } by {
     wants_agree(window, terms, other - origin(terms), choices[other - terms.first], partner)
-  }
-
-  prove every at in 0..choices.size {
-    if beats(choices, at, i) {
-      choices[i] is not :paired(:holiday, _)
-        and terms.wants(terms.first + at, origin(terms) + partner)
-        and terms.goes_before(terms.first + at, today)
-    }
-  } by {
-    wants_agree(window, terms, window.start + at, choices[at], partner)
   }
 }
 
@@ -202,6 +190,8 @@ proof fn only_leap_days_repeat(earlier: Date, later: Date) {
   }
 
   is_twelve_months_back(earlier)
+
+  // So both keep their month and day, unless a day is cut back to the month's last.
   is_twelve_months_back(later)
 }
 

@@ -220,7 +220,6 @@ fn Window.freed_day(self, today: Size) -> Size? {
       every limit in steps..@days.size + 1 { @trail_start(day, limit) == today }
     }
 
-    invariant @start <= day < @days.size
     invariant @trail_end(day, @days.size - steps) == @trail_end(today, @days.size)
 
     usual = @usual_partner(day)
@@ -299,7 +298,6 @@ fn share_out(choices: [Outcome<Size>], day_count: Size) -> List<Outcome<Size>> {
 
   var winners: List<Size?> = List.filled(day_count, none)
   for i, choice in choices {
-    invariant winners.size == day_count
     invariant every day, winner in winners {
       if winner is some(at) {
         at < i and choices[at] is :paired(_, wanted) and wanted == day

@@ -125,7 +125,6 @@ proof fn giving_way_agrees(a: Terms, b: Terms, today: Int, partner: Int) {
 
   claim a.gives_way(today, partner) == b.gives_way(today, partner)
 
-  days_agree(a.schedule, b.schedule, partner, a.last)
   prove every day in a.first..a.last + 1 {
     a.wants(day, partner) == b.wants(day, partner) and a.needs_swap(day) == b.needs_swap(day)
   } by {
@@ -150,6 +149,5 @@ pub proof fn comparison_stays_right(day: ComparedDay, a: Terms, b: Terms) {
   }
 
   free_days_agree(a, b, today, a.step_limit())
-  giving_way_agrees(a, b, today, a.usual(today))
   if a.near_free_day(today) is some(free) { giving_way_agrees(a, b, today, free) }
 }
