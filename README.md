@@ -169,7 +169,11 @@ fn main() {
 ```
 
 ## What's proved, and what's tested
-These are proved of the library's public calls, for every input. The command runs the same code.
+These are proved of the library's public calls, for every input. The command runs the same code, but
+how it reads your files and prints its tables is only tested.
+
+The proofs take your setup and sales as true. If a holiday took place before its list starts, that day
+counts as an ordinary one. A sale that's given twice counts as two sales.
 
 The calendar:
 - It follows the rules that you gave. A year has 52 or 53 weeks, ends on the day that your year-end
@@ -184,8 +188,8 @@ The calendar:
 Trading days:
 - The store trades on every day but those in a closure, on a closed weekday or on a holiday that's
   marked closed. A day counts as the first listed holiday that falls on it.
-- One of a chain's stores has the chain's holidays. It trades on just the chain's trading days that
-  aren't before it opened, in one of its own closures or on one of its own closed weekdays.
+- Each store of a chain has the chain's holidays. It trades whenever the chain does, except before it
+  opened, in its own closures and on its own closed weekdays.
 - A holiday falls on just the dates that its rule and offset give. For the two Easters, that means
   the dates from the program's own formulas (see below).
 
@@ -197,21 +201,22 @@ Spreading:
   have no trading day. A piece with no days is 0.00, and none has the opposite sign to the amount.
 
 Comparing:
-- A year is refused if, and only if, it ends after a holiday's `through`, or needs a date outside
-  the years 0 to 9999.
+- A year is refused if, and only if, it ends after a holiday's `through`, or it or the 546 days before
+  it go outside the years 0 to 9999.
 - A comparison has every date of the fiscal year, in order, each with the holiday that it counts as
   and its usual partner.
-- No day from last year is used twice, and the store traded on both days of every pair.
-- A holiday is paired only with the last time that it took place, and only if that was last year:
-  in the last fiscal year and within 546 days, or else 50 to 55 weeks earlier. It always is, if the
-  store traded on both days and both count as that holiday.
-- An ordinary day is paired only with an ordinary day of the last fiscal year. That's its usual
-  partner under the alignment, or its swap if that partner was a holiday and the swap is within 28
-  days of it. It always is, if there's such a day and the store traded on both, except that with
-  `same-date` it gives way to a day that wants the same partner and goes before it.
-- A `date` match is in the same month of the calendar year before. February 29 is the only day that
-  can have `no_date_last_year` though its usual partner is in the last fiscal year.
-- A day with no partner has the right reason.
+- No day is a partner twice in one comparison, and the store traded on both days of every pair.
+- A holiday's partner is the last time that it took place. That has to be in the last fiscal year and
+  within 546 days, or else 50 to 55 weeks earlier, which can be in the same fiscal year. Both days
+  have to count as that holiday.
+- An ordinary day's partner is an ordinary day of the last fiscal year. It's the usual partner or, if
+  that was a holiday, a swap within 28 days of it.
+- A holiday or an ordinary day that has such a partner always gets it, if the store traded on both
+  days. The one exception is when two days want one partner, with `same-date`. Then a `date` match
+  goes before a swap, and otherwise the earlier day goes first.
+- A `date` match is in the same month of the calendar year before.
+- A day with no partner has the reason given under [Comparing](#comparing). Apart from February 29,
+  no day has `no_date_last_year` if its usual partner is in the last fiscal year.
 
 A spread or a comparison that you're given stays right, whatever a listed holiday does after its
 `through`.
@@ -219,17 +224,17 @@ A spread or a comparison that you're given stays right, whatever a listed holida
 Like-for-like sales:
 - A report is refused if, and only if, a sale's store isn't in the chain, `compare` refuses the year,
   or one of the report's own sums is too large.
-- It has each week or period in order, or the year. A store has figures for one just if a day in it
-  is known, and the chain just if a store does.
+- It has each week or period in order, or the whole year. A store has figures wherever one of its
+  days is known, and nowhere else. The chain has them wherever a store does.
 - Each column is what the rules above give, by the partners that `compare` gives that store with the
   same alignment.
-- No sale is lost or counted twice. A row's `sales` is all that its store, or the chain, sold on its
-  dates, and its five columns add up to that. In every column, stores add up to the chain, and weeks
-  to their period and year.
+- No sale of the fiscal year is lost or counted twice. A row's `sales` is all that its store, or the
+  chain, sold on its dates, and the five columns from `closed` to `like_for_like` add up to that.
+- In every column but `growth`, stores add up to the chain, and weeks to their period and year.
 - A store's `like_for_like` and `last_year` are the two sides of the same pairs of days. Those are
   all of its pairs for which it was open, settled and known on both days.
-- Growth is to the nearest hundredth of a percent, with halves away from zero. There's none just if
-  `last_year` is zero or less.
+- Growth is to the nearest hundredth of a percent, with halves away from zero. It's left out if, and
+  only if, `last_year` is zero or less.
 
 `Calendar.new`, `locate`, `year`, `spread`, `compare` and `sales_report` always end, and never panic,
 so long as memory lasts.
@@ -238,8 +243,9 @@ The proofs go by definitions that are worth reading: [calendar_rules.stet](src/c
 [comparison_rules.stet](src/comparison_rules.stet), [sales_rules.stet](src/sales_rules.stet), and the
 spec functions in [holidays.stet](src/holidays.stet), [schedule.stet](src/schedule.stet),
 [stores.stet](src/stores.stet), [sales_totals.stet](src/sales_totals.stet),
-[spreading.stet](src/spreading.stet) and [unknown_days.stet](src/unknown_days.stet). They take the
-standard library's dates and decimals as right.
+[sales_by_week.stet](src/sales_by_week.stet), [spreading.stet](src/spreading.stet) and
+[unknown_days.stet](src/unknown_days.stet). They take the standard library's dates and decimals as
+right.
 
 Only tested:
 - That the formulas for Easter and Orthodox Easter give the churches' dates. Each is compared with
@@ -248,7 +254,7 @@ Only tested:
 - Which piece gets an odd cent, and so that a refund mirrors its charge.
 - What a refusal says, and how growth is printed.
 - All that the command adds: reading the files, and so that an amount is booked as it's written,
-  `--period`, `--store`, `--align`, printing the tables and the exit codes.
+  `--period`, `--store`, `--align`, `--by`, printing the tables and the exit codes.
 
 Checked at run time, when the value is made: that a span doesn't end before it starts, that holidays
 have different names that aren't blank, and so do stores, that listed dates are in order and more than
