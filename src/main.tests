@@ -577,6 +577,62 @@ test "sales refuses a bad row from any year, a year that has run out, and too la
   })
 }
 
+// Writes more.json, which is the chain's setup with these holidays after its own eight.
+fn write_chain_with(holidays: Str) {
+  last_holiday = `"2026-11-08"] }` + "\n    }"
+  write_file("more.json", chain_setup.replace(last_holiday, "{last_holiday}, {holidays}"))
+}
+
+// A listed holiday as JSON. Its dates are separated by spaces.
+fn listed_on(name: Str, dates: Str) -> Text {
+  listed(name, `"dates": ["` + dates.replace(" ", `", "`) + `"]`)
+}
+
+test "a list with two sales a year is refused" with scenarios {
+  with_tool(() => {
+    dates = each(
+      "2024-06-28 2024-12-30 2025-07-03 2026-01-05",
+      "2022-07-01 2023-06-30 2024-06-28 2024-12-30 2025-07-03",
+      "2024-06-28 2024-12-30 2025-07-18",
+      "2024-06-28 2024-12-26 2025-06-27",
+    )
+    write_chain_with(listed_on("Sale", dates))
+    refusal = refused(
+      `more.json: "holidays[8].on": three of the dates are within 55 weeks, `
+        + "so list each of a year's two as a holiday of its own"
+    )
+    expect run_command("calendar more.json 2025") == refusal
+    expect run_command("compare more.json 2025") == refusal
+    expect run_sales("North,2025-07-03,550", 2025, "", "more.json") == refusal
+  })
+}
+
+test "two sales a year are each compared with their own, as two holidays" with scenarios {
+  with_tool(() => {
+    summer = listed_on("Summer", "2024-06-28 2025-07-03")
+    winter = listed_on("Winter", "2024-12-30 2026-01-05")
+    write_chain_with("{summer}, {winter}")
+    rows = "North,2024-06-28,500 North,2024-12-30,2000 North,2025-07-03,550"
+    expect run_sales(rows, 2025, "--by year", "more.json").stdout.lines()[1]
+      == "2025,North,550.00,0.00,0.00,0.00,0.00,550.00,500.00,10.00"
+  })
+}
+
+test "a yearly sale can move by months" with scenarios {
+  with_tool(() => {
+    (dates, year, row) = each(
+      ("2024-06-28 2024-12-30 2025-07-19", 2025, "2025-07-19,6,24,Sale,2024-12-30,holiday,"),
+      (
+        "2019-07-15 2020-10-13 2021-06-21 2022-07-12",
+        2021,
+        "2021-06-21,5,21,Sale,2020-10-13,holiday,",
+      ),
+    )
+    write_chain_with(listed_on("Sale", dates))
+    expect unusual_rows("compare more.json {year}").has(row)
+  })
+}
+
 test "a file that can't be read exits with 2" with scenarios {
   with_tool(() => {
     expect run_command("calendar x 2024")
