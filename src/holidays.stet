@@ -152,6 +152,14 @@ pub proof fn falls_on_its_date(holiday: Holiday, date: Date) {
   prove falls == holiday.on.gives(date.day_number(), date.year)
 }
 
+// A holiday is compared with the last time that it took place, so a list of two sales a year would
+// have summer compared with winter. No list can be made that has three dates within 55 weeks.
+pub proof fn never_thrice_in_55_weeks(listed: Listed, first: Size, second: Size, third: Size) {
+  require first < second < third < listed.dates.size
+
+  claim listed.dates[third].day_number() - listed.dates[first].day_number() > 7 * 55
+}
+
 // Returns the days in a span on which the holiday falls, in order.
 internal fn Holiday.days_within(self, span: Span) -> List<Int> {
   claim every day in result {
