@@ -21,6 +21,7 @@
 14. `like_for_like` and `last_year` always cover the same pairs of days, each of one store that was open and settled on both.
 15. With `same-date`, a `date` match is always in the same month of the calendar year before.
 16. A sales report goes by the partners that `compare --store` gives with the same alignment.
+17. No holiday's list that's accepted has three dates within 55 weeks.
 
 ## Other rules
 - Dates run from the year 0 to 9999. Any of them can be located or spread over, but a year can't be listed or compared if that needs a date outside the range. A comparison looks back 546 days.
@@ -34,7 +35,7 @@
 - A holiday never falls back on its weekday or date. If last year's was closed or didn't take place, it gets no partner.
 - For an ordinary day, "last year" is the last fiscal year. A holiday also meets the same holiday 50 to 55 weeks earlier, whichever fiscal year that fell in. So in a year with two Easters, the second meets the first.
 - A day that two holidays share counts only as the one that's listed first, though either can close the store. The other isn't matched in that year or the next, even if the first has no use for the day.
-- A holiday's match is the last time that it took place, if that was last year and at most 546 days earlier. So listed dates have to be in order and more than 183 days apart. Each day of a festival is a holiday of its own, and so is each sale of two in a year.
+- A holiday's match is the last time that it took place, if that was last year and at most 546 days earlier. So listed dates have to be in order and more than 183 days apart, and each more than 385 days after the date two before it. Each day of a festival is a holiday of its own, and so is each sale of two in a year.
 - Holidays need different names, and an offset is at most 365 days either way. A holiday on a weekend isn't moved to a weekday.
 - If several amounts go past a holiday's `through`, the refusal names the first in the file, and the first listed holiday that refuses that one. A malformed amount is reported before any of them.
 - A comparison is of one fiscal year. `--period` prints some of its rows, and never changes a partner.

@@ -45,6 +45,14 @@ A holiday's `rule` is `fixed` (with `month` and `day`), `weekday` (with `nth` fr
 or `last`, `weekday` and `month`), `easter`, `orthodox_easter` or `listed` (with `dates`, and
 optionally `through`).
 
+A list's dates have to be in order and more than 183 days apart, and each has to be more than 385 days
+(55 weeks) after the date two before it. So if you hold a sale twice a year, list each of the two as a
+holiday of its own. A refusal gives the holiday's place in `holidays`, counting from 0.
+
+A list that passes is taken to be one yearly holiday, which may move by months. Each date is compared
+with the one before it, so a list of just 2024-12-30 and 2025-07-03 has July compared with December,
+and nothing warns of that.
+
 A list runs out. Its `through` is the last day for which the holiday's days are known. The offset
 doesn't move it, and it can't be before the last listed date. A holiday that has ended says
 `"through": "9999-12-31"`. Left out, it's the last listed date, plus the offset, plus 349 days, since
@@ -192,6 +200,7 @@ Trading days:
   opened, in its own closures and on its own closed weekdays.
 - A holiday falls on just the dates that its rule and offset give. For the two Easters, that means
   the dates from the program's own formulas (see below).
+- No holiday's list has three dates within 55 weeks, since that's checked whenever one is made.
 
 Spreading:
 - An amount is refused if, and only if, it ends after the `through` of a holiday that's marked closed.
@@ -258,5 +267,6 @@ Only tested:
 
 Checked at run time, when the value is made: that a span doesn't end before it starts, that holidays
 have different names that aren't blank, and so do stores, that listed dates are in order and more than
-183 days apart, that `through` isn't before the last of them, and the ranges of numbers. The command
-refuses a file that breaks one of these. Code that builds such a value panics.
+183 days apart, with no three within 55 weeks, that `through` isn't before the last of them, and the
+ranges of numbers. The command refuses a file that breaks one of these. Code that builds such a value
+panics.

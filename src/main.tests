@@ -607,6 +607,16 @@ test "a list with two sales a year is refused" with scenarios {
   })
 }
 
+test "a list that's out of order, or has just two dates too close, is told that" with scenarios {
+  with_tool(() => {
+    dates = each("2023-06-30 2025-07-03 2024-06-28", "2024-06-28 2024-12-26")
+    write_chain_with(listed_on("Sale", dates))
+    expect run_command("calendar more.json 2025") == refused(
+      `more.json: "holidays[8].on": the dates have to be in order, and more than half a year apart`
+    )
+  })
+}
+
 test "two sales a year are each compared with their own, as two holidays" with scenarios {
   with_tool(() => {
     summer = listed_on("Summer", "2024-06-28 2025-07-03")
