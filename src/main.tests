@@ -643,6 +643,37 @@ test "a yearly sale can move by months" with scenarios {
   })
 }
 
+// Runs `spread` on a file of these lines.
+fn spread_file(lines: [Str]) -> CommandResult {
+  write_file("rows.csv", lines.join("\n") + "\n")
+  run_command("spread nrf.json rows.csv")
+}
+
+// Runs `sales` of 2025 on a file of these lines.
+fn sales_of_file(lines: [Str]) -> CommandResult {
+  write_file("sales.csv", lines.join("\n") + "\n")
+  run_command("sales chain.json 2025 sales.csv")
+}
+
+const pieces_header = "id,year,period,first,last,days,basis,amount"
+
+test "two extra columns may have one name" with scenarios {
+  with_tool(() => {
+    expect spread_file(["id,first,last,amount,note,note", "rent,2024-02-04,2024-02-05,100,a,b"])
+      == printed([pieces_header, "rent,2024,1,2024-02-04,2024-02-05,2,trading_days,100.00"])
+    expect sales_of_file(["store,date,amount,note,note", "North,2025-02-03,120,a,b"])
+      == sales_of_file(["store,date,amount", "North,2025-02-03,120"])
+  })
+}
+
+test "a needed column that's there twice is refused, even if there are no rows" with scenarios {
+  with_tool(() => {
+    header = "store,date,amount," + each("amount", " amount", `" amount "`)
+    expect sales_of_file([header, each("North,2025-02-03,120,5", "")])
+      == refused("sales.csv: two columns have the same name, on line 1")
+  })
+}
+
 test "a file that can't be read exits with 2" with scenarios {
   with_tool(() => {
     expect run_command("calendar x 2024")
