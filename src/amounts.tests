@@ -1,3 +1,6 @@
+import ./sample_files { AnyLayout }
+import ./samples { date }
+
 // What an amount that's written this way is booked as, or none if it's refused for its line.
 fn booked(written: Str) -> Text? {
   rows = parse(
@@ -42,4 +45,36 @@ test booked {
   "92233720368547758.07"  => "92233720368547758.07"
   "92233720368547758.08"  => none
   "-92233720368547758.08" => "-92233720368547758.08"
+}
+
+const header: List<Text> = ["id", "first", "last", "amount"]
+
+fn row(id: Str, amount: Str) -> List<Text> { [id, "2024-02-04", "2024-02-05", amount] }
+
+test "a file's layout never changes its amounts" (layout: AnyLayout) {
+  found =
+    parse(layout.write([header, row("May rent", "100"), row("\"a , \"\"b\"\"\r\n c\"", "-7.5")]))
+  expect found.map(amount => "{amount.id}={amount.amount.money}")
+    == ["May rent=100.00", "a , \"b\"\r\n c=-7.50"]
+  expect found.all(
+    amount => amount.first == date("2024-02-04") and amount.last == date("2024-02-05")
+  )
+}
+
+test "a bad amount is refused with its line, in any layout" (layout: AnyLayout) {
+  text = layout.write([header, row("\"two\nlines\"", "1"), row("rent", each("1 500", `"1,500"`))])
+  expect parse(text) fails csv.RecordError { column: "amount", line, .. }
+    and line == text.count("\n")
+}
+
+test "a needed column has to be there just once, in any layout" (layout: AnyLayout) {
+  at = each(0..4)
+  header_line = if layout.starts_with_blank_line { 2 } else { 1 }
+  expect parse(layout.write([header + [" {header[at]}\t"]])) fails csv.ParseError {
+    kind: :duplicate_column,
+    line,
+  } and line == header_line
+
+  expect parse(layout.write([header[..at] + header[at + 1..]])) fails csv.RecordError { column, .. }
+    and column == header[at]
 }

@@ -1,3 +1,4 @@
+import ./sample_files { AnyLayout }
 import ./samples { date }
 import ./stores { Store }
 
@@ -29,4 +30,20 @@ test "a malformed row is reported before an unknown store" {
     "store,date,amount\nEast,2025-02-03,1\nNorth,2025-02-30,1\n",
     chain(),
   ) fails csv.RecordError { column: "date", line: 3, .. }
+}
+
+test "a file's layout never changes its sales, or an unknown store's line" (layout: AnyLayout) {
+  rows: List<List<Text>> = [
+    ["store", "date", "amount"],
+    ["North", "2025-02-03", "120"],
+    [`"Mill, Old"`, "2024-02-05", "-.5"],
+  ]
+
+  expect parse(layout.write(rows), chain()) == [
+    Sale { store: "North", date: date("2025-02-03"), amount: 120 },
+    Sale { store: " Mill, Old ", date: date("2024-02-05"), amount: -0.5 },
+  ]
+
+  text = layout.write(rows + [["East", "2025-02-03", "5"]])
+  expect parse(text, chain()) fails StrayRow { store: "East", line } and line == text.count("\n")
 }
