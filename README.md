@@ -82,6 +82,12 @@ point, even zeros, or with an exponent is refused, since `1.500` may mean 1500.
 
 If the store never opens in the range, every day counts, and the basis is `calendar_days`.
 
+### How a CSV file is read
+This goes for both the amounts file and the sales file.
+
+Columns come in any order. Extra ones are ignored, whatever they're called and wherever they stand. A
+file that has a needed column twice is refused, also if the names differ only by spaces around them.
+
 ### Comparing
 Each day on which the store trades gets a row, such as these:
 

@@ -2,6 +2,7 @@
 import csv
 import format
 import time { Date }
+import ./csv_file { cell_options }
 import ./days { Span }
 import ./spreading { Money }
 
@@ -36,6 +37,6 @@ pub WrittenMoney is csv.Csv {
 
 pub fn Amount.dates(self) -> Span { Span { first: @first, last: @last } }
 
-pub fn parse(text: Str) -> List<Amount> {
-  csv.decode<Amount>(text, ',', csv.RecordOptions { trim_cells: true })
+pub fn parse(take source: Text) -> List<Amount> {
+  csv.decode<Amount>(csv_file.tidy<Amount>(source), ',', cell_options)
 }

@@ -2,6 +2,7 @@
 import csv
 import time { Date }
 import ./amounts { WrittenMoney }
+import ./csv_file { cell_options }
 import ./ledger { Sale }
 import ./stores { Chain, NoSuchStore }
 
@@ -15,10 +16,12 @@ StrayRow is Shown {
   fn text(self) -> Text { "{NoSuchStore { name: @store }}, on line {@line}" }
 }
 
-pub fn parse(text: Str, chain: Chain) -> List<Sale> {
+pub fn parse(take source: Text, chain: Chain) -> List<Sale> {
+  text = csv_file.tidy<Row>(source)
+
   // A cell has lost any spaces that are around its store's name in the setup.
   names = Map.of(chain.stores, store => (Text(store.name.trim()), store.name))
-  csv.decode<Row>(text, ',', csv.RecordOptions { trim_cells: true }).map(row => {
+  csv.decode<Row>(text, ',', cell_options).map(row => {
     name = names.get(row.store.trim())
       else fail StrayRow { store: row.store, line: first_line_of(row.store, text) }
     Sale { store: name, date: row.date, amount: row.amount.money }
@@ -30,7 +33,7 @@ fn first_line_of(store: Str, text: Str) -> Int {
   var reader = csv.named_reader(text, ',')
   while reader.next() {
     // The text has been decoded once, so a row that fails now is a blank one that was skipped.
-    row = reader.decode<Row>(csv.RecordOptions { trim_cells: true }) catch _ { continue }
+    row = reader.decode<Row>(cell_options) catch _ { continue }
     if row.store == store { return reader.line }
   }
 
