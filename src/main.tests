@@ -674,6 +674,59 @@ test "a needed column that's there twice is refused, even if there are no rows" 
   })
 }
 
+test "spaces and tabs beside an amount's quoted cells are dropped" with scenarios {
+  with_tool(() => {
+    // Each _ is a space or a tab that's outside the quotes.
+    lines: List<Text> = [
+      `"first",_"last",_"id"_,_"amount"`,
+      `2024-02-04,_2024-02-05,_"rent, May",_100`,
+      `"2024-02-04"_,_2024-02-05,__"a , ""b"" ,c"__,_"7.5"`,
+    ]
+
+    space = each(" ", "\t")
+    expect spread_file([lines.join("\n").replace("_", space)]) == printed([
+      pieces_header,
+      `"rent, May",2024,1,2024-02-04,2024-02-05,2,trading_days,100.00`,
+      `"a , ""b"" ,c",2024,1,2024-02-04,2024-02-05,2,trading_days,7.50`,
+    ])
+  })
+}
+
+test "spaces beside a sale's quoted cells are dropped" with scenarios {
+  with_tool(() => {
+    header = "note,store,date,amount,note"
+    rows = `a,"North" ,2025-02-03,120,b` + "\n" + `c, "North",2024-02-05,100, "d, e"`
+    expect sales_of_file([header, rows]).stdout.lines().get(1)
+      == "1,North,120.00,0.00,0.00,0.00,0.00,120.00,100.00,20.00"
+    expect sales_of_file([header, rows, `f, "East" ,2025-02-03,5,g`])
+      == refused(`sales.csv: there's no store called "East", on line 4`)
+  })
+}
+
+test "a blank row is skipped, even if it has spaces" with scenarios {
+  with_tool(() => {
+    rent = "rent,2024-02-04,2024-02-05,100\n"
+    expect spread_rows(each(" , , , \n", " \t\n") + rent) == spread_rows(rent)
+  })
+}
+
+test "a quote that's out of place, or a quoted 1,500, is refused with its line" with scenarios {
+  with_tool(() => {
+    result = spread_rows(
+      each(
+        `12" pipe,2024-02-04,2024-02-05,100`,
+        `"rent" May,2024-02-04,2024-02-05,100`,
+        `rent,2024-02-04,2024-02-05, "1" 500`,
+        `rent,2024-02-04,2024-02-05, "1" "500"`,
+        `rent,2024-02-04,2024-02-05, "1,500"`,
+        `rent,2024-02-04,2024-02-05, "100`,
+      ) + "\n"
+    )
+    expect (result.exit_code, result.stdout) == (1, "")
+    expect result.stderr.contains("on line 2")
+  })
+}
+
 test "a file that can't be read exits with 2" with scenarios {
   with_tool(() => {
     expect run_command("calendar x 2024")
