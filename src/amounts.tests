@@ -69,7 +69,7 @@ test "a bad amount is refused with its line, in any layout" (layout: AnyLayout) 
 
 test "a needed column has to be there just once, in any layout" (layout: AnyLayout) {
   at = each(0..4)
-  header_line = if layout.starts_with_blank_line { 2 } else { 1 }
+  header_line = if layout.blank_line is none { 1 } else { 2 }
   expect parse(layout.write([header + [" {header[at]}\t"]])) fails csv.ParseError {
     kind: :duplicate_column,
     line,
@@ -77,4 +77,32 @@ test "a needed column has to be there just once, in any layout" (layout: AnyLayo
 
   expect parse(layout.write([header[..at] + header[at + 1..]])) fails csv.RecordError { column, .. }
     and column == header[at]
+}
+
+table Mark | written: Str {
+  quote    | `"`
+  space    | " "
+  tab      | "\t"
+  letter   | "a"
+}
+
+// What a cell holds, or none if a quote in it is out of place.
+fn content(written: Str) -> Text? {
+  cell = written.trim()
+  if not cell.has('"') { return cell }
+  inside = try (try cell.strip_prefix(`"`)).strip_suffix(`"`)
+  if inside.replace(`""`, "").has('"') { return none }
+  inside.trim().replace(`""`, `"`)
+}
+
+test "a cell is read without the spaces around it, unless a quote is out of place" (
+  marks: List<Mark>,
+) {
+  written = marks.first_items(8).map(mark => mark.written).join("")
+  text = "first,last,id,amount\n2024-02-04,2024-02-05,{written},1\n2024-02-04,2024-02-05, b ,2\n"
+  if content(written) is some(id) {
+    expect parse(text).map(amount => amount.id) == [id, "b"]
+  } else {
+    expect parse(text) fails csv.ParseError { line: 2, .. }
+  }
 }
