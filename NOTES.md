@@ -22,6 +22,7 @@
 15. With `same-date`, a `date` match is always in the same month of the calendar year before.
 16. A sales report goes by the partners that `compare --store` gives with the same alignment.
 17. No holiday's list that's accepted has three dates within 55 weeks.
+18. Spaces around a cell, and the names of extra columns, never change an answer or get a file refused.
 
 ## Other rules
 - Dates run from the year 0 to 9999. Any of them can be located or spread over, but a year can't be listed or compared if that needs a date outside the range. A comparison looks back 546 days.
@@ -46,6 +47,7 @@
 - Capitals matter in a store's name. The sales file can't show spaces around one, so a row finds its store without them, and two stores' names have to differ by more than that.
 - A sales report is only too large if a sum that it would print is outside -92233720368547758.08 to 92233720368547758.07. The order of the rows doesn't matter, and nor do days that it doesn't use. Growth is given however large it is.
 - A sales report's refusals come in this order: a malformed row, the first row whose store is unknown, the year, and a sum that's too large. The year is refused even if there are no stores or no sales.
-- An unknown field in the setup is refused. Extra columns in the amounts or sales file are ignored, and spaces around a cell are dropped.
+- An unknown field in the setup is refused.
+- Spaces and tabs at either end of a cell are dropped even if they're inside its quotes.
 - One bad amount refuses the whole file, and nothing is printed. Otherwise rows are printed as they're made, so a long table needs no more memory than its longest amount.
 - An id, a store's name or a holiday's name that a spreadsheet would run as a formula is printed with a ' before it.

@@ -88,6 +88,10 @@ This goes for both the amounts file and the sales file.
 Columns come in any order. Extra ones are ignored, whatever they're called and wherever they stand. A
 file that has a needed column twice is refused, also if the names differ only by spaces around them.
 
+Spaces and tabs around a cell are dropped, in the header too, and whether or not it's in quotes. Blank
+rows are skipped. A quote inside an unquoted cell, other text after a closing quote, or a quote that's
+never closed refuses the file.
+
 ### Comparing
 Each day on which the store trades gets a row, such as these:
 

@@ -12,18 +12,18 @@ pub table ExtraName | written: Str {
 }
 
 pub table Padding | written: Str {
-  nothing | ""
-  space   | " "
-  tab     | "\t"
-  several | " \t "
+  nothing         | ""
+  space           | " "
+  tab             | "\t"
+  several         | " \t "
 }
 
 pub data CellStyle { before: Padding, after: Padding, is_quoted: Bool }
 
 pub data AnyLayout {
   extras: List<(ExtraName, u8)>,  // each with a number that says where it stands
-  styles: List<CellStyle>,  // the cells take these in turn
-  blank_line: Padding?,  // before each row
+  styles: List<CellStyle>,        // the cells take these in turn
+  blank_line: Padding?,           // before each row
   has_byte_order_mark: Bool,
   uses_crlf: Bool,
 }

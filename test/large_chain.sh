@@ -57,3 +57,9 @@ for align in restated same-date; do
   cmp period year
   [ "$(sed -n 1p year)" = "$(cat sold)" ] || { echo "sold $(cat sold), but got $(cat year)"; exit 1; }
 done
+
+# The same sales give the same totals with spaces, quotes and two extra columns of one name.
+awk -F, '{ printf "note, \"%s\" ,\t%s, \"%s\" , \"note\"\n", $1, $2, $3 }' sales.csv > loose.csv
+mv loose.csv sales.csv
+totals --by year --align same-date > loose
+cmp loose year
