@@ -66,11 +66,13 @@ a yearly holiday can return in 50 weeks. An empty list with no `through` never r
 - `calendar` and `locate` don't mind.
 
 There's no such check at a list's start. Before its first date a holiday doesn't take place, and
-nothing warns of that, so list it back to the year before the first that you compare.
+nothing warns of that, so list it back to the year before the first that you compare. In the same way, a
+year that's left out of a list is a year in which the holiday didn't take place. Without Diwali 2024,
+the ordinary 2025-10-30 is compared with that day.
 
 ### Spreading
-The amounts file has the columns `id,first,last,amount`. A range includes both of its dates. Each
-amount gets a row for every period that it touches:
+The amounts file has the columns `id,first,last,amount` (see [how it's read](#how-a-csv-file-is-read)).
+A range includes both of its dates. Each amount gets a row for every period that it touches:
 
     id,year,period,first,last,days,basis,amount
     insurance,2024,1,2024-02-04,2024-03-02,28,trading_days,3111.11
@@ -91,6 +93,12 @@ file that has a needed column twice is refused, also if the names differ only by
 Spaces and tabs around a cell are dropped, in the header too, and whether or not it's in quotes. Blank
 rows are skipped. A quote inside an unquoted cell, other text after a closing quote, or a quote that's
 never closed refuses the file.
+
+Two slips give a wrong figure with no warning, since the file can't show them:
+- A last line needs no line ending, so a file that's cut inside its last amount is read as whole. If
+  `1000.00` is cut to `10`, it's 10.00.
+- An unquoted comma always ends a cell. Under the header `id,first,last,amount,note`, a row that ends
+  with `1,500` and has no note books 1.00. Write amounts without commas.
 
 ### Comparing
 Each day on which the store trades gets a row, such as these:
@@ -128,9 +136,10 @@ the 29th has `no_date_last_year` if the 28th took that day, and a swap that lose
 
 ### Like-for-like sales
 `sales SETUP YEAR SALES [--by week|period|year] [--align restated|same-week|same-date]` reads a file
-with the columns `store,date,amount`, whose amounts are written as for `spread`. Its rows come in any
-order, from any years, and those for the same store and date add up. A day with no row is unknown,
-while one with 0.00 is known.
+with the columns `store,date,amount`, whose amounts are written as for `spread`. It's
+[read the same way](#how-a-csv-file-is-read), with the same limits. Its rows come in any order, from
+any years, and those for the same store and date add up. A day with no row is unknown, while one with
+0.00 is known.
 
 Each period (or week, or the year) has a row for each store with a known day in it, in the setup's
 order, and then one for the whole chain:
@@ -190,8 +199,8 @@ fn main() {
 These are proved of the library's public calls, for every input. The command runs the same code, but
 how it reads your files and prints its tables is only tested.
 
-The proofs take your setup and sales as true. If a holiday took place before its list starts, that day
-counts as an ordinary one. A sale that's given twice counts as two sales.
+The proofs take your setup and sales as true. If a holiday took place on a day that its list leaves
+out, that day counts as an ordinary one. A sale that's given twice counts as two sales.
 
 The calendar:
 - It follows the rules that you gave. A year has 52 or 53 weeks, ends on the day that your year-end
@@ -272,8 +281,9 @@ Only tested:
   for Easter, and from March to July for Orthodox Easter.
 - Which piece gets an odd cent, and so that a refund mirrors its charge.
 - What a refusal says, and how growth is printed.
-- All that the command adds: reading the files, and so that an amount is booked as it's written,
-  `--period`, `--store`, `--align`, `--by`, printing the tables and the exit codes.
+- All that the command adds: reading the files, and so that an amount is booked as it's written and
+  that spaces and extra columns change nothing, `--period`, `--store`, `--align`, `--by`, printing the
+  tables and the exit codes.
 
 Checked at run time, when the value is made: that a span doesn't end before it starts, that holidays
 have different names that aren't blank, and so do stores, that listed dates are in order and more than

@@ -727,6 +727,25 @@ test "a quote that's out of place, or a quoted 1,500, is refused with its line" 
   })
 }
 
+// README.md warns of the slips in the next two tests, which no input can show.
+test "a year that's left out of a list is one without the holiday" with scenarios {
+  with_tool(() => {
+    write_file("gap.json", chain_setup.replace(`"2024-10-31", `, ""))
+    expect run_command("compare gap.json 2025").stdout
+      .lines()
+      .has("2025-10-30,9,39,,2024-10-31,weekday,")
+  })
+}
+
+test "a last line needs no ending, and an unquoted comma always ends a cell" with scenarios {
+  with_tool(() => {
+    rent = "rent,2024-02-04,2024-02-05"
+    expected = printed([pieces_header, "rent,2024,1,2024-02-04,2024-02-05,2,trading_days,1.00"])
+    expect spread_rows("{rent},1") == expected
+    expect spread_file(["id,first,last,amount,note", "{rent},1,500"]) == expected
+  })
+}
+
 test "a file that can't be read exits with 2" with scenarios {
   with_tool(() => {
     expect run_command("calendar x 2024")
