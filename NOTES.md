@@ -1,8 +1,7 @@
 # Notes
 
 ## Open questions about the spec
-- With `same-date`, February 28 and 29 have the same usual partner, but no day may be used twice (rule 5). Which should get it? For now the 28th does, and the 29th has `no_date_last_year`. The 29th does get it if the 28th has no use for it, being closed, a holiday or in another fiscal year. If last year's 28th was closed, both have `closed_last_year`.
-- For the same reason, a swap can lead to a day that another day wants. For now a `date` match goes before a swap, and the earlier of two swaps before the later. The day that loses has `holiday_last_year`. Is that the order you want?
+None.
 
 ## Rules that must always hold
 1. Every date belongs to exactly one fiscal week, period and year.
@@ -33,6 +32,8 @@
 - In the year after a 53-week year, weeks that are 364 days apart line up, so week 1 meets week 2, as in the NRF's restated calendar. Matching by week number is an option.
 - With `same-date`, a day's usual partner is the same date a year earlier, or that month's last day if it has no such date. If that isn't in the last fiscal year, an ordinary day has no partner: `extra_week` in week 53, and otherwise `no_date_last_year`.
 - A day whose usual partner was a holiday takes the day that the holiday left free, even on another weekday, if that's within 28 days of the usual partner. The pair is marked as a swap. A holiday whose own usual partner isn't in the last fiscal year leaves no day free.
+- With `same-date`, February 28 and 29 have the same usual partner. The 28th gets it, and the 29th has `no_date_last_year`. The 29th does get it if the 28th has no use for it, being closed, a holiday or in another fiscal year. If last year's 28th was closed, both have `closed_last_year`.
+- If a swap leads to a day that another day wants, a `date` match goes before a swap, and the earlier of two swaps before the later. The day that loses has `holiday_last_year`.
 - A holiday never falls back on its weekday or date. If last year's was closed or didn't take place, it gets no partner.
 - For an ordinary day, "last year" is the last fiscal year. A holiday also meets the same holiday 50 to 55 weeks earlier, whichever fiscal year that fell in. So in a year with two Easters, the second meets the first.
 - A day that two holidays share counts only as the one that's listed first, though either can close the store. The other isn't matched in that year or the next, even if the first has no use for the day.

@@ -1,5 +1,8 @@
 # Reviews
 
+The owner has settled questions 1 to 10 below. For question 9, a list with three dates within 55 weeks
+is now refused. The others stay as the program answered them. Both bugs are fixed.
+
 ## 2027-01-07, of feb0942: no bug found
 
 ### What I tried
