@@ -1,9 +1,25 @@
 // These tests run the real main on a simulated machine.
+import json
 import server/scenarios { CommandResult, run_command, start_command, write_file }
 import ./samples
 
-const example_setup: Str = embed "../examples/nrf.json"
+const nrf_setup: Str = embed "../examples/nrf.json"
 const chain_setup: Str = embed "../examples/chain.json"
+
+// This makes each choice that the other two don't.
+const market_setup: Str = embed "../examples/market.json"
+
+// The NRF's calendar, for a store that never closes.
+const bare_setup: Str = """
+  \{
+    "year_end": \{ "rule": "nearest", "weekday": "saturday", "month": 1 },
+    "named_for": "start",
+    "pattern": [4, 5, 4],
+    "holidays": [],
+    "closures": []
+  }
+  """
+
 const example_amounts: Str = embed "../examples/amounts.csv"
 
 fn with_tool(scene: fn()) {
@@ -11,12 +27,74 @@ fn with_tool(scene: fn()) {
     main,
     autostart: false,
     files: [
-      ("nrf.json", example_setup),
+      ("nrf.json", nrf_setup),
       ("chain.json", chain_setup),
+      ("market.json", market_setup),
       ("amounts.csv", example_amounts),
     ],
     scene,
   )
+}
+
+// Writes setup.json, with any more holidays after the setup's own.
+fn write_setup(setup: Str, more_holidays: [Text] = []) {
+  var text = Text(setup)
+  for holiday in more_holidays {
+    var tree = json_tree(text)
+    expect tree.push_at(["holidays"], json_tree(holiday))
+    text = tree.json()
+  }
+
+  write_file("setup.json", text)
+}
+
+fn json_tree(text: Str) -> json.Tree { json.Tree.read_json(text) else panic("a test has bad JSON") }
+
+// A listed holiday as JSON. Its dates are separated by spaces, and `more` has any other members.
+fn listed(name: Str, dates: Str, through: Str? = none, more: Str = "") -> Text {
+  end = through.map(day => ", \"through\": \"{day}\"") else ""
+  list = json.encode(dates.words().map(day => Text(day)))
+  rule = "\{\"rule\": \"listed\", \"dates\": {list}{end}}"
+  "\{\"name\": \"{name}\", \"on\": {rule}{more}}"
+}
+
+// Runs `calendar` on a setup, to see whether it's accepted.
+fn run_calendar(setup: Str) -> CommandResult {
+  write_setup(setup)
+  run_command("calendar setup.json 2024")
+}
+
+// Runs `spread` on rows.csv, which it makes of these rows.
+fn run_spread(
+  rows: [Text],
+  setup_file: Str = "nrf.json",
+  options: Str = "",
+  header: Str = "id,first,last,amount",
+) -> CommandResult {
+  write_file("rows.csv", "{header}\n{rows.join("\n")}\n")
+  run_command("spread {setup_file} rows.csv {options}".trim())
+}
+
+// Runs `sales` on sales.csv, which it makes of these rows.
+fn run_sales(
+  rows: [Text],
+  year: Int,
+  options: Str = "",
+  setup_file: Str = "chain.json",
+  header: Str = "store,date,amount",
+) -> CommandResult {
+  write_file("sales.csv", "{header}\n{rows.join("\n")}\n")
+  run_command("sales {setup_file} {year} sales.csv {options}".trim())
+}
+
+// The lines that were printed below the header.
+fn rows_of(result: CommandResult) -> List<Text> {
+  result.stdout.lines()[1..].map(line => Text(line))
+}
+
+// The rows of a comparison, but for the plain matches by weekday.
+fn unusual_rows(command: Str) -> List<Text> {
+  rows_of(run_command(command)).filter(row => not row.ends_with(",weekday,"))
 }
 
 fn printed(lines: [Str]) -> CommandResult { CommandResult { stdout: lines.join("\n") + "\n" } }
@@ -25,10 +103,26 @@ fn refused(message: Str) -> CommandResult {
   CommandResult { exit_code: 1, stderr: "fiscal: {message}\n" }
 }
 
+fn ran_out(holiday: Str, through: Str) -> Text {
+  "the days of {holiday} are only known through {through}, so add dates or set `through`"
+}
+
+const pieces_header = "id,year,period,first,last,days,basis,amount"
+
+fn sales_header(by: Str) -> Text {
+  "{by},store,sales,closed,new_store,no_partner,unknown_last_year,like_for_like,last_year,growth"
+}
+
+const february_sales: List<Text> = [
+  "South,2025-02-03,330", "North,2025-02-03,120", "North,2025-02-03,-10", "North,2024-02-05,100",
+  "South,2024-02-05,400", "South,2025-02-02,7", "South,2025-02-04,50", "South,2024-02-06,9",
+  "North,2025-02-04,60", "North,2024-02-07,80",
+]
+
 test "calendar lists a year's periods" with scenarios {
   with_tool(() => {
-    write_file("quarters.json", example_setup.replace("[4, 5, 4]", `[13], "extra_week_period": 2`))
-    expect run_command("calendar quarters.json 2023") == printed([
+    write_setup(nrf_setup.replace("[4, 5, 4]", `[13], "extra_week_period": 2`))
+    expect run_command("calendar setup.json 2023") == printed([
       "year,period,first,last,weeks",
       "2023,1,2023-01-29,2023-04-29,13",
       "2023,2,2023-04-30,2023-08-05,14",
@@ -51,7 +145,7 @@ test "locate places each date" with scenarios {
 test "spread prints each amount's pieces" with scenarios {
   with_tool(() => {
     expect run_command("spread nrf.json amounts.csv") == printed([
-      "id,year,period,first,last,days,basis,amount",
+      pieces_header,
       "insurance,2024,1,2024-02-04,2024-03-02,28,trading_days,3111.11",
       "insurance,2024,2,2024-03-03,2024-04-06,34,trading_days,3777.78",
       "insurance,2024,3,2024-04-07,2024-05-04,28,trading_days,3111.11",
@@ -63,14 +157,9 @@ test "spread prints each amount's pieces" with scenarios {
   })
 }
 
-fn spread_rows(rows: Str, setup_file: Str = "nrf.json") -> CommandResult {
-  write_file("rows.csv", "id,first,last,amount\n{rows}")
-  run_command("spread {setup_file} rows.csv")
-}
-
 test "an id is quoted, and can't run as a formula" with scenarios {
   with_tool(() => {
-    result = spread_rows("\"a, b\",2024-02-04,2024-02-04,1\n=1+1,2024-02-04,2024-02-04,2\n")
+    result = run_spread([`"a, b",2024-02-04,2024-02-04,1`, "=1+1,2024-02-04,2024-02-04,2"])
     expect result.stdout.lines()[1..] == [
       `"a, b",2024,1,2024-02-04,2024-02-04,1,trading_days,1.00`,
       `"'=1+1",2024,1,2024-02-04,2024-02-04,1,trading_days,2.00`,
@@ -80,11 +169,11 @@ test "an id is quoted, and can't run as a formula" with scenarios {
 
 test "one bad amount stops them all, and its line is named" with scenarios {
   with_tool(() => {
-    expect spread_rows("a,2024-01-01,2024-01-01,1\nb,2024-01-02,2024-01-01,1\n")
+    expect run_spread(["a,2024-01-01,2024-01-01,1", "b,2024-01-02,2024-01-01,1"])
       == refused("rows.csv: ends before it starts, on line 3")
-    expect spread_rows("a,2024-01-01,2024-01-01,1.005\n")
+    expect run_spread(["a,2024-01-01,2024-01-01,1.005"])
       == refused("rows.csv: amount: must be a number with at most 2 decimal places, on line 2")
-    expect spread_rows("a,2024-01-01,2024-01-01,\n") == refused(
+    expect run_spread(["a,2024-01-01,2024-01-01,"]) == refused(
       "rows.csv: amount: is empty, but must be a number with at most 2 decimal places, on line 2"
     )
   })
@@ -92,18 +181,18 @@ test "one bad amount stops them all, and its line is named" with scenarios {
 
 test "an amount with a third decimal place or an exponent is refused" with scenarios {
   with_tool(() => {
-    write_base("")
+    write_setup(bare_setup)
     amount = each("1.500", "100.0000", "15e-1")
-    expect spread_rows("rent,2024-02-04,2024-02-10,{amount}\n", "base.json")
+    expect run_spread(["rent,2024-02-04,2024-02-10,{amount}"], "setup.json")
       == refused("rows.csv: amount: must be a number with at most 2 decimal places, on line 2")
   })
 }
 
 test "an amount needn't have two decimal places" with scenarios {
   with_tool(() => {
-    write_base("")
+    write_setup(bare_setup)
     (written, booked) = each(("1.5", "1.50"), ("1500", "1500.00"), (".5", "0.50"), ("+5", "5.00"))
-    expect spread_rows("rent,2024-02-04,2024-02-10,{written}\n", "base.json").stdout.lines()[1..]
+    expect rows_of(run_spread(["rent,2024-02-04,2024-02-10,{written}"], "setup.json"))
       == ["rent,2024,1,2024-02-04,2024-02-10,7,trading_days,{booked}"]
   })
 }
@@ -137,18 +226,14 @@ test "the periods' comparisons add up to the year's" with scenarios {
 
 test "compare can match weeks by their numbers" with scenarios {
   with_tool(() => {
-    expect run_command("compare nrf.json 2024 --align same-week").stdout.lines()[1]
+    expect rows_of(run_command("compare nrf.json 2024 --align same-week"))[0]
       == "2024-02-04,1,1,,2023-01-29,weekday,"
   })
 }
 
-fn rows_by_date(command: Str) -> List<Text> {
-  run_command("{command} --align same-date").stdout.lines()[1..].map(line => Text(line))
-}
-
 test "compare can match date for date" with scenarios {
   with_tool(() => {
-    rows = rows_by_date("compare nrf.json 2025")
+    rows = rows_of(run_command("compare nrf.json 2025 --align same-date"))
     expect rows.size == 361
     expect rows[..3] == [
       "2025-02-02,1,1,,,none,no_date_last_year",
@@ -164,7 +249,7 @@ test "compare can match date for date" with scenarios {
 
 test "holidays and swaps go by the same dates" with scenarios {
   with_tool(() => {
-    rows = rows_by_date("compare nrf.json 2025")
+    rows = rows_of(run_command("compare nrf.json 2025 --align same-date"))
     expect rows.has("2025-03-29,2,8,,2024-04-18,swap,")
     expect rows.has("2025-03-31,2,9,,2024-04-20,swap,")
     expect rows.has("2025-04-18,3,11,Good Friday,2024-03-29,holiday,")
@@ -176,7 +261,7 @@ test "holidays and swaps go by the same dates" with scenarios {
 
 test "week 53 has a partner for as long as last year has its dates" with scenarios {
   with_tool(() => {
-    expect rows_by_date("compare nrf.json 2023").last_items(7) == [
+    expect rows_of(run_command("compare nrf.json 2023 --align same-date")).last_items(7) == [
       "2024-01-28,12,53,,2023-01-28,date,",
       "2024-01-29,12,53,,,none,extra_week",
       "2024-01-30,12,53,,,none,extra_week",
@@ -190,7 +275,7 @@ test "week 53 has a partner for as long as last year has its dates" with scenari
 
 test "a store's dates go by its own trading days" with scenarios {
   with_tool(() => {
-    expect rows_by_date("compare chain.json 2025 --store South")[..3] == [
+    expect rows_of(run_command("compare chain.json 2025 --store South --align same-date"))[..3] == [
       "2025-02-03,1,1,,,none,no_date_last_year",
       "2025-02-04,1,1,,,none,closed_last_year",
       "2025-02-05,1,1,,2024-02-05,date,",
@@ -198,12 +283,8 @@ test "a store's dates go by its own trading days" with scenarios {
   })
 }
 
-// This makes each choice that the example setup doesn't.
-const market_setup: Str = embed "../examples/market.json"
-
 test "the setup's year end, naming and pattern reach the calendar" with scenarios {
   with_tool(() => {
-    write_file("market.json", market_setup)
     lines = run_command("calendar market.json 2024").stdout.lines().map(line => Text(line))
     expect lines.size == 1 + 13
     expect lines[1] == "2024,1,2023-09-25,2023-10-29,5"
@@ -213,25 +294,19 @@ test "the setup's year end, naming and pattern reach the calendar" with scenario
 
 test "amounts are read by their column names, and skip closed weekdays" with scenarios {
   with_tool(() => {
-    write_file("market.json", market_setup)
-    write_file("rows.csv", "note,amount,last,first,id\nx, 7.00 ,2024-10-31, 2024-10-21 , rent \n")
-    expect run_command("spread market.json rows.csv") == printed([
-      "id,year,period,first,last,days,basis,amount",
+    row = "x, 7.00 ,2024-10-31, 2024-10-21 , rent "
+    expect run_spread([row], "market.json", header: "note,amount,last,first,id") == printed([
+      pieces_header,
       "rent,2025,1,2024-10-21,2024-10-27,5,trading_days,5.00",
       "rent,2025,2,2024-10-28,2024-10-31,2,trading_days,2.00",
     ])
   })
 }
 
-fn unusual_rows(command: Str) -> List<Text> {
-  output = run_command(command).stdout
-  output.lines()[1..].filter(line => not line.ends_with(",weekday,")).map(line => Text(line))
-}
-
 test "compare prints every reason, and a holiday's name can't run as a formula" with scenarios {
   with_tool(() => {
-    write_file("market.json", market_setup.replace("Pascha", "=Pascha, late"))
-    expect unusual_rows("compare market.json 2024") == [
+    write_setup(market_setup.replace("Pascha", "=Pascha, late"))
+    expect unusual_rows("compare setup.json 2024") == [
       "2024-01-10,4,16,,,none,closed_last_year",
       "2024-02-29,6,23,Leap Day,,none,no_holiday_last_year",
       "2024-04-14,7,29,,2023-05-07,swap,",
@@ -244,22 +319,6 @@ test "compare prints every reason, and a holiday's name can't run as a formula" 
       "2024-09-29,13,53,,,none,extra_week",
     ]
   })
-}
-
-// Writes base.json, which has the example's calendar with these holidays and closures.
-fn write_base(holidays: Str, closures: Str = "") {
-  calendar_fields = example_setup.cut_text(`"holidays"`).0
-  store_fields = `"holidays": [` + holidays + `], "closures": [` + closures + "]}"
-  write_file("base.json", calendar_fields + store_fields)
-}
-
-// A listed holiday as JSON. `rule` is its rule's other members, and `more` is the holiday's.
-fn listed(name: Str, rule: Str, more: Str = "") -> Text {
-  "\{\"name\": \"{name}\", \"on\": \{\"rule\": \"listed\", {rule}}{more}}"
-}
-
-fn ran_out(holiday: Str, through: Str) -> Text {
-  "the days of {holiday} are only known through {through}, so add dates or set `through`"
 }
 
 test "compare refuses a year that outlasts a holiday's list, but calendar and locate don't"
@@ -277,39 +336,39 @@ test "compare refuses a year that outlasts a holiday's list, but calendar and lo
 
 test "a list's `through` has to reach the end of the year that's compared" with scenarios {
   with_tool(() => {
-    write_base(listed("Fair", `"dates": ["2023-06-10"]`))
-    expect run_command("compare base.json 2024") == refused(ran_out("Fair", "2024-05-24"))
+    write_setup(bare_setup, [listed("Fair", "2023-06-10")])
+    expect run_command("compare setup.json 2024") == refused(ran_out("Fair", "2024-05-24"))
 
-    write_base(listed("Fair", `"dates": ["2023-06-10"], "through": "2025-01-31"`))
-    expect run_command("compare base.json 2024") == refused(ran_out("Fair", "2025-01-31"))
+    write_setup(bare_setup, [listed("Fair", "2023-06-10", through: "2025-01-31")])
+    expect run_command("compare setup.json 2024") == refused(ran_out("Fair", "2025-01-31"))
 
-    write_base(listed("Fair", `"dates": ["2023-06-10"], "through": "2025-02-01"`))
-    expect run_command("compare base.json 2024").stdout.lines().size == 1 + 364
-    expect unusual_rows("compare base.json 2024") == ["2024-06-08,5,18,,,none,holiday_last_year"]
+    write_setup(bare_setup, [listed("Fair", "2023-06-10", through: "2025-02-01")])
+    expect run_command("compare setup.json 2024").stdout.lines().size == 1 + 364
+    expect unusual_rows("compare setup.json 2024") == ["2024-06-08,5,18,,,none,holiday_last_year"]
 
-    write_base(listed("Fair", `"dates": ["2023-06-10"], "through": "2023-06-09"`))
-    expect run_command("calendar base.json 2024")
-      == refused(`base.json: "holidays[0].on": ` + "`through` can't be before the last date")
+    write_setup(bare_setup, [listed("Fair", "2023-06-10", through: "2023-06-09")])
+    expect run_command("calendar setup.json 2024")
+      == refused(`setup.json: "holidays[0].on": ` + "`through` can't be before the last date")
   })
 }
 
 test "an amount that outlasts a closed holiday's list refuses the whole file" with scenarios {
   with_tool(() => {
-    rent = "rent,2025-03-01,2025-03-26,2600.00\n"
-    rates = "rates,2025-03-01,2025-03-27,2700.00\n"
+    rent = "rent,2025-03-01,2025-03-26,2600.00"
+    rates = "rates,2025-03-01,2025-03-27,2700.00"
     rent_rows = [
-      "id,year,period,first,last,days,basis,amount",
+      pieces_header,
       "rent,2025,1,2025-03-01,2025-03-01,1,trading_days,100.00",
       "rent,2025,2,2025-03-02,2025-03-26,25,trading_days,2500.00",
     ]
 
-    write_base(listed("Eid", `"dates": ["2024-04-10"]`, `, "offset": 1, "closed": true`))
-    expect spread_rows(rent, "base.json") == printed(rent_rows)
-    expect spread_rows(rent + rates, "base.json")
+    write_setup(bare_setup, [listed("Eid", "2024-04-10", more: `, "offset": 1, "closed": true`)])
+    expect run_spread([rent], "setup.json") == printed(rent_rows)
+    expect run_spread([rent, rates], "setup.json")
       == refused("rows.csv: can't spread rates: {ran_out("Eid", "2025-03-26")}")
 
-    write_base(listed("Eid", `"dates": ["2024-04-10"]`, `, "offset": 1`))
-    expect spread_rows(rent + rates, "base.json") == printed(
+    write_setup(bare_setup, [listed("Eid", "2024-04-10", more: `, "offset": 1`)])
+    expect run_spread([rent, rates], "setup.json") == printed(
       rent_rows + [
         "rates,2025,1,2025-03-01,2025-03-01,1,trading_days,100.00",
         "rates,2025,2,2025-03-02,2025-03-27,26,trading_days,2600.00",
@@ -320,33 +379,28 @@ test "an amount that outlasts a closed holiday's list refuses the whole file" wi
 
 test "a sale that moves from October to June keeps its match, but leaves no swap" with scenarios {
   with_tool(() => {
-    closures = each("", `{"first": "2020-06-22", "last": "2020-06-22"}`)
-    write_base(listed("Sale", `"dates": ["2020-10-13", "2021-06-21"]`), closures)
-    expect unusual_rows("compare base.json 2021")
+    closures = each("[]", `[{"first": "2020-06-22", "last": "2020-06-22"}]`)
+    shop = bare_setup.replace(`"closures": []`, `"closures": ` + closures)
+    write_setup(shop, [listed("Sale", "2020-10-13 2021-06-21")])
+    expect unusual_rows("compare setup.json 2021")
       == ["2021-06-21,5,21,Sale,2020-10-13,holiday,", "2021-10-12,9,37,,,none,holiday_last_year"]
   })
 }
 
-// Runs a command on the example setup with one change.
-fn run_with_setup(part: Str, replacement: Str) -> CommandResult {
-  write_file("bad.json", example_setup.replace(part, replacement))
-  run_command("calendar bad.json 2024")
-}
-
 test "a mistake in the setup is named" with scenarios {
   with_tool(() => {
-    expect run_with_setup("[4, 5, 4]", "[4, 4, 4]")
-      == refused("bad.json: the pattern has to fill 52 weeks when it's repeated, as 4, 5, 4 does")
-    expect run_with_setup(`"day": 4`, `"day": 32`)
-      == refused(`bad.json: "holidays[2].on.day": must be 1 to 31`)
-    expect run_with_setup("Good Friday", "Easter")
-      == refused(`bad.json: "holidays": two holidays have the same name`)
-    expect run_with_setup("2024-08-07", "2024-07-07")
-      == refused(`bad.json: "closures[0]": ends before it starts`)
-    expect run_with_setup("[4, 5, 4]", "[13, 0]")
-      == refused(`bad.json: "pattern[1]": must be 1 to 52`)
-    expect run_with_setup("[4, 5, 4]", `[4], "extra_week": 1`) == refused(
-      "bad.json: line 4: the name at column 19 isn't allowed here. Did you mean extra_week_period?"
+    expect run_calendar(nrf_setup.replace("[4, 5, 4]", "[4, 4, 4]"))
+      == refused("setup.json: the pattern has to fill 52 weeks when it's repeated, as 4, 5, 4 does")
+    expect run_calendar(nrf_setup.replace(`"day": 4`, `"day": 32`))
+      == refused(`setup.json: "holidays[2].on.day": must be 1 to 31`)
+    expect run_calendar(nrf_setup.replace("Good Friday", "Easter"))
+      == refused(`setup.json: "holidays": two holidays have the same name`)
+    expect run_calendar(nrf_setup.replace("2024-08-07", "2024-07-07"))
+      == refused(`setup.json: "closures[0]": ends before it starts`)
+    expect run_calendar(nrf_setup.replace("[4, 5, 4]", "[13, 0]"))
+      == refused(`setup.json: "pattern[1]": must be 1 to 52`)
+    expect run_calendar(nrf_setup.replace("[4, 5, 4]", `[4], "extra_week": 1`)) == refused(
+      "setup.json: line 4: the name at column 19 isn't allowed here. Did you mean extra_week_period?"
     )
   })
 }
@@ -366,11 +420,11 @@ test "compare goes by a store's trading days" with scenarios {
 
 test "spread goes by a store's trading days" with scenarios {
   with_tool(() => {
-    write_file("rent.csv", "id,first,last,amount\nrent,2024-02-25,2024-03-09,1200\n")
-    expect run_command("spread chain.json rent.csv --store West").stdout.lines()[1..] == [
-      "rent,2024,1,2024-02-25,2024-03-02,0,trading_days,0.00",
-      "rent,2024,2,2024-03-03,2024-03-09,6,trading_days,1200.00",
-    ]
+    expect rows_of(run_spread(["rent,2024-02-25,2024-03-09,1200"], "chain.json", "--store West"))
+      == [
+        "rent,2024,1,2024-02-25,2024-03-02,0,trading_days,0.00",
+        "rent,2024,2,2024-03-03,2024-03-09,6,trading_days,1200.00",
+      ]
   })
 }
 
@@ -390,42 +444,20 @@ test "a store that isn't in the setup is refused" with scenarios {
   })
 }
 
-// Runs a command on the chain's setup with one change.
-fn run_with_chain(part: Str, replacement: Str) -> CommandResult {
-  write_file("bad.json", chain_setup.replace(part, replacement))
-  run_command("calendar bad.json 2024")
-}
-
 test "a mistake in the stores is named" with scenarios {
   with_tool(() => {
-    expect run_with_chain("South", "North")
-      == refused(`bad.json: "stores": two stores have the same name`)
-    expect run_with_chain("South", " ") == refused(`bad.json: "stores[1].name": can't be blank`)
-    expect run_with_chain("opened", "opens").exit_code == 1
-    expect run_with_chain(`"settling_days": 28`, `"settling_days": 3650`).exit_code == 0
-    expect run_with_chain(`"settling_days": 28`, `"settling_days": ` + each("-1", "3651"))
-      == refused(`bad.json: "settling_days": must be 0 to 3650`)
+    expect run_calendar(chain_setup.replace("South", "North"))
+      == refused(`setup.json: "stores": two stores have the same name`)
+    expect run_calendar(chain_setup.replace("South", " "))
+      == refused(`setup.json: "stores[1].name": can't be blank`)
+    expect run_calendar(chain_setup.replace("opened", "opens")).exit_code == 1
+
+    settling = `"settling_days": `
+    expect run_calendar(chain_setup.replace(settling + "28", settling + "3650")).exit_code == 0
+    expect run_calendar(chain_setup.replace(settling + "28", settling + each("-1", "3651")))
+      == refused(`setup.json: "settling_days": must be 0 to 3650`)
   })
 }
-
-// Runs `sales` on these rows, which are separated by spaces.
-fn run_sales(
-  rows: Str,
-  year: Int,
-  options: Str = "",
-  setup_file: Str = "chain.json",
-) -> CommandResult {
-  write_file("sales.csv", "store,date,amount\n{rows.replace(" ", "\n")}\n")
-  run_command("sales {setup_file} {year} sales.csv {options}".trim())
-}
-
-fn sales_header(by: Str) -> Text {
-  "{by},store,sales,closed,new_store,no_partner,unknown_last_year,like_for_like,last_year,growth"
-}
-
-const february_sales: Text = "South,2025-02-03,330 North,2025-02-03,120 North,2025-02-03,-10 "
-  + "North,2024-02-05,100 South,2024-02-05,400 South,2025-02-02,7 South,2025-02-04,50 "
-  + "South,2024-02-06,9 North,2025-02-04,60 North,2024-02-07,80"
 
 test "sales has a row for each store with a known day, and then the chain's" with scenarios {
   with_tool(() => {
@@ -442,8 +474,10 @@ test "sales has a row for each store with a known day, and then the chain's" wit
 
 test "last year's sales follow Easter into this year's period" with scenarios {
   with_tool(() => {
-    rows = "North,2025-03-28,210 North,2025-04-18,450 North,2025-04-20,15 "
-      + "North,2024-03-29,500 North,2024-04-19,200"
+    rows: List<Text> = [
+      "North,2025-03-28,210", "North,2025-04-18,450", "North,2025-04-20,15", "North,2024-03-29,500",
+      "North,2024-04-19,200",
+    ]
     expect run_sales(rows, 2025) == printed([
       sales_header("period"),
       "2,North,210.00,0.00,0.00,0.00,0.00,210.00,200.00,5.00",
@@ -451,7 +485,7 @@ test "last year's sales follow Easter into this year's period" with scenarios {
       "3,North,465.00,15.00,0.00,0.00,0.00,450.00,500.00,-10.00",
       "3,,465.00,15.00,0.00,0.00,0.00,450.00,500.00,-10.00",
     ])
-    expect run_sales(rows, 2025, "--by year").stdout.lines()[1]
+    expect rows_of(run_sales(rows, 2025, "--by year"))[0]
       == "2025,North,675.00,15.00,0.00,0.00,0.00,660.00,700.00,-5.71"
 
     weekly = run_sales(rows, 2025, "--by week").stdout
@@ -463,21 +497,25 @@ test "last year's sales follow Easter into this year's period" with scenarios {
 
 test "a new store's sales are left out until it was settled last year" with scenarios {
   with_tool(() => {
-    rows = "West,2025-03-01,1 West,2025-03-29,2 West,2025-03-31,44 West,2025-04-18,8 "
-      + "West,2025-07-31,16 West,2024-03-29,900 West,2024-03-30,900 West,2024-04-01,40"
-    expect run_sales(rows, 2025, "--by year").stdout.lines()[1]
+    rows: List<Text> = [
+      "West,2025-03-01,1", "West,2025-03-29,2", "West,2025-03-31,44", "West,2025-04-18,8",
+      "West,2025-07-31,16", "West,2024-03-29,900", "West,2024-03-30,900", "West,2024-04-01,40",
+    ]
+    expect rows_of(run_sales(rows, 2025, "--by year"))[0]
       == "2025,West,71.00,0.00,11.00,16.00,0.00,44.00,40.00,10.00"
 
-    write_file("at_once.json", chain_setup.replace(`"settling_days": 28,`, ""))
-    expect run_sales(rows, 2025, "--by year", "at_once.json").stdout.lines()[1]
+    write_setup(chain_setup.replace(`"settling_days": 28,`, ""))
+    expect rows_of(run_sales(rows, 2025, "--by year", "setup.json"))[0]
       == "2025,West,71.00,0.00,1.00,16.00,0.00,54.00,1840.00,-97.07"
   })
 }
 
 test "week 53 has no partner, and the year after it goes by the alignment" with scenarios {
   with_tool(() => {
-    rows = "North,2023-01-30,50 North,2023-02-06,80 North,2024-01-29,70 North,2024-02-05,100"
-    expect run_sales(rows, 2023, "--by week").stdout.lines()[5]
+    rows: List<Text> = [
+      "North,2023-01-30,50", "North,2023-02-06,80", "North,2024-01-29,70", "North,2024-02-05,100",
+    ]
+    expect rows_of(run_sales(rows, 2023, "--by week"))[4]
       == "53,North,70.00,0.00,0.00,70.00,0.00,0.00,0.00,"
 
     (align, last_year) = each(("", "80.00,25.00"), ("--align same-week", "50.00,100.00"))
@@ -492,29 +530,31 @@ test "week 53 has no partner, and the year after it goes by the alignment" with 
 test "a day with no partner is new if the store wasn't settled on its usual one" with scenarios {
   with_tool(() => {
     at_once = chain_setup.replace(`"settling_days": 28,`, "")
-    write_file("june.json", at_once.replace("2024-03-04", "2023-06-05"))
-    rows = "West,2024-06-09,5 West,2024-06-10,22 West,2023-06-05,20"
-    expect run_sales(rows, 2024, "--by year --align same-week", "june.json").stdout.lines()[1]
+    write_setup(at_once.replace("2024-03-04", "2023-06-05"))
+    rows: List<Text> = ["West,2024-06-09,5", "West,2024-06-10,22", "West,2023-06-05,20"]
+    expect rows_of(run_sales(rows, 2024, "--by year --align same-week", "setup.json"))[0]
       == "2024,West,27.00,0.00,5.00,0.00,0.00,22.00,20.00,10.00"
   })
 }
 
 test "sales can go date for date" with scenarios {
   with_tool(() => {
-    rows = "North,2025-02-02,9 North,2025-03-01,165 North,2024-02-02,7 North,2024-03-01,150 "
-      + "North,2024-03-02,100"
-    expect run_sales(rows, 2025, "--align same-date").stdout.lines()[1]
+    rows: List<Text> = [
+      "North,2025-02-02,9", "North,2025-03-01,165", "North,2024-02-02,7", "North,2024-03-01,150",
+      "North,2024-03-02,100",
+    ]
+    expect rows_of(run_sales(rows, 2025, "--align same-date"))[0]
       == "1,North,174.00,0.00,0.00,9.00,0.00,165.00,150.00,10.00"
-    expect run_sales(rows, 2025).stdout.lines()[1]
+    expect rows_of(run_sales(rows, 2025))[0]
       == "1,North,174.00,0.00,0.00,0.00,9.00,165.00,100.00,65.00"
   })
 }
 
 test "date for date, a store is new until the date that it was settled" with scenarios {
   with_tool(() => {
-    write_file("at_once.json", chain_setup.replace(`"settling_days": 28,`, ""))
-    rows = "West,2025-03-03,5 West,2025-03-04,22 West,2024-03-04,20"
-    expect run_sales(rows, 2025, "--by year --align same-date", "at_once.json").stdout.lines()[1]
+    write_setup(chain_setup.replace(`"settling_days": 28,`, ""))
+    rows: List<Text> = ["West,2025-03-03,5", "West,2025-03-04,22", "West,2024-03-04,20"]
+    expect rows_of(run_sales(rows, 2025, "--by year --align same-date", "setup.json"))[0]
       == "2025,West,27.00,0.00,5.00,0.00,0.00,22.00,20.00,10.00"
   })
 }
@@ -535,7 +575,7 @@ test "sales goes by the partners that compare gives a store, in a leap year too"
       last_year += time.days_between(first, samples.date(cells[4]))
     }
 
-    report = run_sales(rows.join(" "), year, "--by year --align {align}").stdout
+    report = run_sales(rows, year, "--by year --align {align}").stdout
     expect report.lines()[1].split(',').list()[7..9] == ["{like_for_like}.00", "{last_year}.00"]
   })
 }
@@ -550,15 +590,15 @@ test "growth is rounded away from zero, and needs sales last year" with scenario
       ("5", "0", "5.00,0.00,"),
       ("5", "-1", "5.00,-1.00,"),
     )
-    expect run_sales("North,2025-02-03,{now} North,2024-02-05,{before}", 2025).stdout.lines()[1]
+    expect rows_of(run_sales(["North,2025-02-03,{now}", "North,2024-02-05,{before}"], 2025))[0]
       == "1,North,{cells.cut(',').0},0.00,0.00,0.00,0.00,{cells}"
   })
 }
 
 test "a store's name is quoted, and can't run as a formula" with scenarios {
   with_tool(() => {
-    write_file("odd.json", chain_setup.replace("North", "=1,2"))
-    expect run_sales(`"=1,2",2025-02-03,-5`, 2025, "", "odd.json").stdout.lines()[1]
+    write_setup(chain_setup.replace("North", "=1,2"))
+    expect rows_of(run_sales([`"=1,2",2025-02-03,-5`], 2025, "", "setup.json"))[0]
       == `1,"'=1,2",-5.00,0.00,0.00,0.00,-5.00,0.00,0.00,`
   })
 }
@@ -566,26 +606,15 @@ test "a store's name is quoted, and can't run as a formula" with scenarios {
 test "sales refuses a bad row from any year, a year that has run out, and too large a sum"
     with scenarios {
   with_tool(() => {
-    expect run_sales("{february_sales} East,2019-01-01,5", 2025)
+    expect run_sales(february_sales + ["East,2019-01-01,5"], 2025)
       == refused(`sales.csv: there's no store called "East", on line 12`)
-    expect run_sales("{february_sales} North,2025-02-05,1.500", 2025)
+    expect run_sales(february_sales + ["North,2025-02-05,1.500"], 2025)
       == refused("sales.csv: amount: must be a number with at most 2 decimal places, on line 12")
     expect run_sales(february_sales, 2027) == refused(ran_out("Diwali", "2027-10-23"))
-    expect run_sales("{february_sales} North,2025-02-05,92233720368547758", 2025)
+    expect run_sales(february_sales + ["North,2025-02-05,92233720368547758"], 2025)
       == refused(`a sum for "North" from 2025-02-02 to 2025-03-01 is too large to give exactly`)
     expect run_sales(february_sales, 2025, "--by month").exit_code == 2
   })
-}
-
-// Writes more.json, which is the chain's setup with these holidays after its own eight.
-fn write_chain_with(holidays: Str) {
-  last_holiday = `"2026-11-08"] }` + "\n    }"
-  write_file("more.json", chain_setup.replace(last_holiday, "{last_holiday}, {holidays}"))
-}
-
-// A listed holiday as JSON. Its dates are separated by spaces.
-fn listed_on(name: Str, dates: Str) -> Text {
-  listed(name, `"dates": ["` + dates.replace(" ", `", "`) + `"]`)
 }
 
 test "a list with two sales a year is refused" with scenarios {
@@ -596,34 +625,34 @@ test "a list with two sales a year is refused" with scenarios {
       "2024-06-28 2024-12-30 2025-07-18",
       "2024-06-28 2024-12-26 2025-06-27",
     )
-    write_chain_with(listed_on("Sale", dates))
+    write_setup(chain_setup, [listed("Sale", dates)])
     refusal = refused(
-      `more.json: "holidays[8].on": three of the dates are within 55 weeks, `
+      `setup.json: "holidays[8].on": three of the dates are within 55 weeks, `
         + "so list each of a year's two as a holiday of its own"
     )
-    expect run_command("calendar more.json 2025") == refusal
-    expect run_command("compare more.json 2025") == refusal
-    expect run_sales("North,2025-07-03,550", 2025, "", "more.json") == refusal
+    expect run_command("calendar setup.json 2025") == refusal
+    expect run_command("compare setup.json 2025") == refusal
+    expect run_sales(["North,2025-07-03,550"], 2025, "", "setup.json") == refusal
   })
 }
 
 test "a list that's out of order, or has just two dates too close, is told that" with scenarios {
   with_tool(() => {
     dates = each("2023-06-30 2025-07-03 2024-06-28", "2024-06-28 2024-12-26")
-    write_chain_with(listed_on("Sale", dates))
-    expect run_command("calendar more.json 2025") == refused(
-      `more.json: "holidays[8].on": the dates have to be in order, and more than half a year apart`
+    write_setup(chain_setup, [listed("Sale", dates)])
+    expect run_command("calendar setup.json 2025") == refused(
+      `setup.json: "holidays[8].on": the dates have to be in order, and more than half a year apart`
     )
   })
 }
 
 test "two sales a year are each compared with their own, as two holidays" with scenarios {
   with_tool(() => {
-    summer = listed_on("Summer", "2024-06-28 2025-07-03")
-    winter = listed_on("Winter", "2024-12-30 2026-01-05")
-    write_chain_with("{summer}, {winter}")
-    rows = "North,2024-06-28,500 North,2024-12-30,2000 North,2025-07-03,550"
-    expect run_sales(rows, 2025, "--by year", "more.json").stdout.lines()[1]
+    summer = listed("Summer", "2024-06-28 2025-07-03")
+    winter = listed("Winter", "2024-12-30 2026-01-05")
+    write_setup(chain_setup, [summer, winter])
+    rows: List<Text> = ["North,2024-06-28,500", "North,2024-12-30,2000", "North,2025-07-03,550"]
+    expect rows_of(run_sales(rows, 2025, "--by year", "setup.json"))[0]
       == "2025,North,550.00,0.00,0.00,0.00,0.00,550.00,500.00,10.00"
   })
 }
@@ -638,38 +667,25 @@ test "a yearly sale can move by months" with scenarios {
         "2021-06-21,5,21,Sale,2020-10-13,holiday,",
       ),
     )
-    write_chain_with(listed_on("Sale", dates))
-    expect unusual_rows("compare more.json {year}").has(row)
+    write_setup(chain_setup, [listed("Sale", dates)])
+    expect unusual_rows("compare setup.json {year}").has(row)
   })
 }
 
-// Runs `spread` on a file of these lines.
-fn spread_file(lines: [Str]) -> CommandResult {
-  write_file("rows.csv", lines.join("\n") + "\n")
-  run_command("spread nrf.json rows.csv")
-}
-
-// Runs `sales` of 2025 on a file of these lines.
-fn sales_of_file(lines: [Str]) -> CommandResult {
-  write_file("sales.csv", lines.join("\n") + "\n")
-  run_command("sales chain.json 2025 sales.csv")
-}
-
-const pieces_header = "id,year,period,first,last,days,basis,amount"
-
 test "two extra columns may have one name" with scenarios {
   with_tool(() => {
-    expect spread_file(["id,first,last,amount,note,note", "rent,2024-02-04,2024-02-05,100,a,b"])
+    rent = "rent,2024-02-04,2024-02-05,100,a,b"
+    expect run_spread([rent], header: "id,first,last,amount,note,note")
       == printed([pieces_header, "rent,2024,1,2024-02-04,2024-02-05,2,trading_days,100.00"])
-    expect sales_of_file(["store,date,amount,note,note", "North,2025-02-03,120,a,b"])
-      == sales_of_file(["store,date,amount", "North,2025-02-03,120"])
+    expect run_sales(["North,2025-02-03,120,a,b"], 2025, header: "store,date,amount,note,note")
+      == run_sales(["North,2025-02-03,120"], 2025)
   })
 }
 
 test "a needed column that's there twice is refused, even if there are no rows" with scenarios {
   with_tool(() => {
     header = "store,date,amount," + each("amount", " amount", `" amount "`)
-    expect sales_of_file([header, each("North,2025-02-03,120,5", "")])
+    expect run_sales([each("North,2025-02-03,120,5", "")], 2025, header: header)
       == refused("sales.csv: two columns have the same name, on line 1")
   })
 }
@@ -684,7 +700,8 @@ test "spaces and tabs beside an amount's quoted cells are dropped" with scenario
     ]
 
     space = each(" ", "\t")
-    expect spread_file([lines.join("\n").replace("_", space)]) == printed([
+    spaced = lines.map(line => line.replace("_", space))
+    expect run_spread(spaced[1..], header: spaced[0]) == printed([
       pieces_header,
       `"rent, May",2024,1,2024-02-04,2024-02-05,2,trading_days,100.00`,
       `"a , ""b"" ,c",2024,1,2024-02-04,2024-02-05,2,trading_days,7.50`,
@@ -695,33 +712,32 @@ test "spaces and tabs beside an amount's quoted cells are dropped" with scenario
 test "spaces beside a sale's quoted cells are dropped" with scenarios {
   with_tool(() => {
     header = "note,store,date,amount,note"
-    rows = `a,"North" ,2025-02-03,120,b` + "\n" + `c, "North",2024-02-05,100, "d, e"`
-    expect sales_of_file([header, rows]).stdout.lines().get(1)
+    rows: List<Text> = [`a,"North" ,2025-02-03,120,b`, `c, "North",2024-02-05,100, "d, e"`]
+    expect rows_of(run_sales(rows, 2025, header: header))[0]
       == "1,North,120.00,0.00,0.00,0.00,0.00,120.00,100.00,20.00"
-    expect sales_of_file([header, rows, `f, "East" ,2025-02-03,5,g`])
+    expect run_sales(rows + [`f, "East" ,2025-02-03,5,g`], 2025, header: header)
       == refused(`sales.csv: there's no store called "East", on line 4`)
   })
 }
 
 test "a blank row is skipped, even if it has spaces" with scenarios {
   with_tool(() => {
-    rent = "rent,2024-02-04,2024-02-05,100\n"
-    expect spread_rows(each(" , , , \n", " \t\n") + rent) == spread_rows(rent)
+    rent = "rent,2024-02-04,2024-02-05,100"
+    expect run_spread([each(" , , , ", " \t"), rent]) == run_spread([rent])
   })
 }
 
 test "a quote that's out of place, or a quoted 1,500, is refused with its line" with scenarios {
   with_tool(() => {
-    result = spread_rows(
-      each(
-        `12" pipe,2024-02-04,2024-02-05,100`,
-        `"rent" May,2024-02-04,2024-02-05,100`,
-        `rent,2024-02-04,2024-02-05, "1" 500`,
-        `rent,2024-02-04,2024-02-05, "1" "500"`,
-        `rent,2024-02-04,2024-02-05, "1,500"`,
-        `rent,2024-02-04,2024-02-05, "100`,
-      ) + "\n"
+    row = each(
+      `12" pipe,2024-02-04,2024-02-05,100`,
+      `"rent" May,2024-02-04,2024-02-05,100`,
+      `rent,2024-02-04,2024-02-05, "1" 500`,
+      `rent,2024-02-04,2024-02-05, "1" "500"`,
+      `rent,2024-02-04,2024-02-05, "1,500"`,
+      `rent,2024-02-04,2024-02-05, "100`,
     )
+    result = run_spread([row])
     expect (result.exit_code, result.stdout) == (1, "")
     expect result.stderr.contains("on line 2")
   })
@@ -730,9 +746,8 @@ test "a quote that's out of place, or a quoted 1,500, is refused with its line" 
 // README.md warns of the slips in the next two tests, which no input can show.
 test "a year that's left out of a list is one without the holiday" with scenarios {
   with_tool(() => {
-    write_file("gap.json", chain_setup.replace(`"2024-10-31", `, ""))
-    expect run_command("compare gap.json 2025").stdout
-      .lines()
+    write_setup(chain_setup.replace(`"2024-10-31", `, ""))
+    expect rows_of(run_command("compare setup.json 2025"))
       .has("2025-10-30,9,39,,2024-10-31,weekday,")
   })
 }
@@ -741,8 +756,9 @@ test "a last line needs no ending, and an unquoted comma always ends a cell" wit
   with_tool(() => {
     rent = "rent,2024-02-04,2024-02-05"
     expected = printed([pieces_header, "rent,2024,1,2024-02-04,2024-02-05,2,trading_days,1.00"])
-    expect spread_rows("{rent},1") == expected
-    expect spread_file(["id,first,last,amount,note", "{rent},1,500"]) == expected
+    write_file("cut.csv", "id,first,last,amount\n{rent},1")
+    expect run_command("spread nrf.json cut.csv") == expected
+    expect run_spread(["{rent},1,500"], header: "id,first,last,amount,note") == expected
   })
 }
 
