@@ -195,3 +195,10 @@ test "a year that's left out of a list is one without the holiday" with scenario
       .has("2025-10-30,9,39,,2024-10-31,weekday,")
   })
 }
+
+test "a holiday doesn't take place before its list starts" with scenarios {
+  with_tool(() => {
+    expect unusual_rows("compare chain.json 2023")
+      .has("2023-11-12,10,42,Diwali,,none,no_holiday_last_year")
+  })
+}

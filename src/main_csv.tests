@@ -57,6 +57,15 @@ test "a blank row is skipped, even if it has spaces" with scenarios {
   })
 }
 
+test "a row of quoted spaces isn't blank, and is refused" with scenarios {
+  with_tool(() => {
+    expect run_spread([`" "," "," "," "`])
+      == refused("rows.csv: first: must be a date, such as 2026-01-02, on line 2")
+    expect run_sales([`" "," "," "`], 2025)
+      == refused("sales.csv: date: must be a date, such as 2026-01-02, on line 2")
+  })
+}
+
 test "a quote that's out of place, or a quoted 1,500, is refused with its line" with scenarios {
   with_tool(() => {
     row = each(

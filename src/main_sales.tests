@@ -52,6 +52,36 @@ test "last year's sales follow Easter into this year's period" with scenarios {
   })
 }
 
+test "in a year with two Easters, the first's sales are the second's last year" with scenarios {
+  with_tool(() => {
+    write_setup("""
+      \{
+        "year_end": \{ "rule": "last", "weekday": "sunday", "month": 3 },
+        "named_for": "end",
+        "pattern": [13],
+        "holidays": [\{ "name": "Easter", "on": \{ "rule": "easter" } }],
+        "stores": [\{ "name": "North" }]
+      }
+      """)
+    rows: List<Text> = ["North,2022-04-17,100", "North,2023-04-09,110", "North,2024-03-31,132"]
+    expect rows_of(run_sales(rows, 2024, "", "setup.json")) == [
+      "1,North,110.00,0.00,0.00,0.00,0.00,110.00,100.00,10.00",
+      "1,,110.00,0.00,0.00,0.00,0.00,110.00,100.00,10.00",
+      "4,North,132.00,0.00,0.00,0.00,0.00,132.00,110.00,20.00",
+      "4,,132.00,0.00,0.00,0.00,0.00,132.00,110.00,20.00",
+    ]
+  })
+}
+
+// Diwali was on 2022-10-24, but the chain lists it from 2023.
+test "a holiday from before its list starts counts as an ordinary day" with scenarios {
+  with_tool(() => {
+    rows: List<Text> = ["North,2022-10-24,900", "North,2023-10-23,100"]
+    expect rows_of(run_sales(rows, 2023, "--by year"))[0]
+      == "2023,North,100.00,0.00,0.00,0.00,0.00,100.00,900.00,-88.89"
+  })
+}
+
 test "two sales a year are each compared with their own, as two holidays" with scenarios {
   with_tool(() => {
     summer = listed("Summer", "2024-06-28 2025-07-03")
@@ -143,6 +173,16 @@ test "sales can go date for date" with scenarios {
   })
 }
 
+test "date for date, February 29 has no partner even if the 28th has no row" with scenarios {
+  with_tool(() => {
+    rows: List<Text> = ["North,2023-02-28,100", "North,2024-02-29,50"]
+    expect rows_of(run_sales(rows + ["North,2024-02-28,110"], 2024, "--align same-date"))[0]
+      == "1,North,160.00,0.00,0.00,50.00,0.00,110.00,100.00,10.00"
+    expect rows_of(run_sales(rows, 2024, "--align same-date"))[0]
+      == "1,North,50.00,0.00,0.00,50.00,0.00,0.00,0.00,"
+  })
+}
+
 test "date for date, a store is new until the date that it was settled" with scenarios {
   with_tool(() => {
     write_setup(chain_setup.replace(`"settling_days": 28,`, ""))
@@ -186,5 +226,15 @@ test "sales refuses a bad row from any year, a year that has run out, and too la
     expect run_sales(february_sales + ["North,2025-02-05,92233720368547758"], 2025)
       == refused(`a sum for "North" from 2025-02-02 to 2025-03-01 is too large to give exactly`)
     expect run_sales(february_sales, 2025, "--by month").exit_code == 2
+  })
+}
+
+test "an unknown store is reported before the year, and the year before a sum" with scenarios {
+  with_tool(() => {
+    expect run_sales(["East,2025-02-03,1"], 2027)
+      == refused(`sales.csv: there's no store called "East", on line 2`)
+
+    huge = "North,2027-02-03,92233720368547758"
+    expect run_sales([huge, huge], 2027) == refused(ran_out("Diwali", "2027-10-23"))
   })
 }

@@ -1,8 +1,8 @@
 // Runs `spread`.
 import server/scenarios { run_command }
 import ./main {
-  bare_setup, listed, pieces_header, printed, ran_out, refused, rows_of, run_spread, with_tool,
-  write_setup,
+  bare_setup, chain_setup, listed, pieces_header, printed, ran_out, refused, rows_of, run_spread,
+  with_tool, write_setup,
 }
 
 test "spread prints each amount's pieces" with scenarios {
@@ -38,6 +38,31 @@ test "spread goes by a store's trading days" with scenarios {
         "rent,2024,1,2024-02-25,2024-03-02,0,trading_days,0.00",
         "rent,2024,2,2024-03-03,2024-03-09,6,trading_days,1200.00",
       ]
+  })
+}
+
+test "rent from before a store opened goes to its first trading days, if any" with scenarios {
+  with_tool(() => {
+    to_opening = run_spread(["rent,2024-01-01,2024-03-04,9000"], "chain.json", "--store West")
+    expect rows_of(to_opening) == [
+      "rent,2023,12,2024-01-01,2024-02-03,0,trading_days,0.00",
+      "rent,2024,1,2024-02-04,2024-03-02,0,trading_days,0.00",
+      "rent,2024,2,2024-03-03,2024-03-04,1,trading_days,9000.00",
+    ]
+
+    to_its_eve = run_spread(["rent,2024-01-01,2024-03-03,9000"], "chain.json", "--store West")
+    expect rows_of(to_its_eve) == [
+      "rent,2023,12,2024-01-01,2024-02-03,34,calendar_days,4857.14",
+      "rent,2024,1,2024-02-04,2024-03-02,28,calendar_days,4000.00",
+      "rent,2024,2,2024-03-03,2024-03-03,1,calendar_days,142.86",
+    ]
+  })
+}
+
+test "an amount needn't have an id" with scenarios {
+  with_tool(() => {
+    expect run_spread([",2024-02-04,2024-02-05,1"])
+      == printed([pieces_header, ",2024,1,2024-02-04,2024-02-05,2,trading_days,1.00"])
   })
 }
 
@@ -103,5 +128,16 @@ test "an amount that outlasts a closed holiday's list refuses the whole file" wi
         "rates,2025,2,2025-03-02,2025-03-27,26,trading_days,2600.00",
       ]
     )
+  })
+}
+
+test "the first amount that outlasts a list is named, unless one is malformed" with scenarios {
+  with_tool(() => {
+    write_setup(chain_setup.replace(`"name": "Diwali"`, `"name": "Diwali", "closed": true`))
+    rows: List<Text> = ["a,2027-01-01,2027-10-23,1", "b,2027-01-01,2027-10-24,1"]
+    expect run_spread(rows + ["c,2027-01-01,2028-10-24,1"], "setup.json")
+      == refused("rows.csv: can't spread b: {ran_out("Diwali", "2027-10-23")}")
+    expect run_spread(rows + ["c,2027-01-01,2028-10-24,1.500"], "setup.json")
+      == refused("rows.csv: amount: must be a number with at most 2 decimal places, on line 4")
   })
 }

@@ -14,6 +14,11 @@ test "sales are read by their column names, without the spaces around a cell" {
   ]
 }
 
+test "a row finds its store without the line breaks around its name" {
+  expect parse("store,date,amount\n\"\nNorth \r\n\",2025-02-03,7\n", chain())
+    == [Sale { store: "North", date: date("2025-02-03"), amount: 7 }]
+}
+
 test "the header needs every column, even if there are no rows" {
   expect parse("store,date,amount\n", chain()).is_empty()
   expect parse(each("", "store,date\n", "shop,date,amount\n"), chain()) fails _
