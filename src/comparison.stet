@@ -6,7 +6,9 @@ import ./calendar { Calendar, Problem }
 import ./comparison_rules { Terms, a_year_before, uses_no_day_twice }
 import ./days { Span }
 import ./holidays { Holiday }
-import ./matching { Outcome, Window, beats, is_beaten, lost, year_and_a_half }
+import ./matching {
+  Outcome, UsualPartners, Window, are_first_choices, beats, is_beaten, lost, year_and_a_half,
+}
 import ./schedule { Schedule }
 
 // Which days match. The first two only differ in the year after a 53-week year.
@@ -52,10 +54,7 @@ pub fn compare(
     days: schedule.days(dates),
     last_start: year_and_a_half - 7 * last_years_weeks,
     start: year_and_a_half,
-    usual_partners: List.filled_by(this_year.day_count(), i => {
-      year_and_a_half + i - days_back(this_year, i, alignment, last_years_weeks)
-    }),
-    usual_match: if alignment == :same_date { :date } else { :weekday },
+    usual_partners: usual_partners(this_year, alignment, last_years_weeks),
     holiday_days: schedule.holidays.map(holiday => indexes_of(holiday, dates)),
   }
 
@@ -65,7 +64,7 @@ pub fn compare(
   compared = List.filled_by(outcomes.size, i => ComparedDay {
     date: dates.date_at(window.start + i),
     holiday: window.days[window.start + i].holiday.map(index => schedule.holidays[index].name),
-    usual_partner: dates.date_at(window.usual_partners[i]),
+    usual_partner: dates.date_at(window.usual_partner(window.start + i)),
     outcome: match outcomes[i] {
       :paired(how, partner) => :paired(how, dates.date_at(partner))
       :left_out(reason) => :left_out(reason)
@@ -80,29 +79,43 @@ pub fn compare(
   compared
 }
 
-// Returns how far back the usual partner is, for the day that's `index` days into the year.
-fn days_back(year: Span, index: Size, alignment: Alignment, last_years_weeks: Int) -> Int {
-  spec day = year.first.day_number() + index
+// Returns the usual partners of a year's days, in a window that starts a year and a half before it.
+fn usual_partners(year: Span, alignment: Alignment, last_years_weeks: Int) -> UsualPartners {
+  spec first = year.first.day_number()
 
-  require index < year.day_count(), last_years_weeks is 52 | 53
-  proved require days.is_date(day - 546)
+  require last_years_weeks is 52 | 53
+  proved require days.is_date(first - 546)
   claim never panics
-  claim 364 <= result <= 371
-  claim result == match alignment {
-    :restated => 364
-    :same_week => 7 * last_years_weeks
-    :same_date => day - a_year_before(day)
+  claim match alignment {
+    :restated => result == :by_weekday(364)
+    :same_week => result == :by_weekday(7 * last_years_weeks)
+    :same_date => result is :by_date(partners)
+      and partners.size == year.day_count()
+      and every i, usual in partners {
+        usual < 546 + i and first - 546 + usual == a_year_before(first + i)
+      }
   }
 
   match alignment {
-    :restated => 7 * 52
-    :same_week => 7 * last_years_weeks
-    :same_date => {
-      date = year.date_at(index)
-      proof is_twelve_months_back(date)
-      time.days_between(date.plus_months(-12) else panic("a compared year has a past"), date)
-    }
+    :restated => :by_weekday(7 * 52)
+    :same_week => :by_weekday(7 * last_years_weeks)
+    :same_date => :by_date(
+      List.filled_by(year.day_count(), i => year_and_a_half + i - days_back(year.date_at(i)))
+    )
   }
+}
+
+// Returns how far back the same date a year earlier is.
+fn days_back(date: Date) -> Int {
+  spec day = date.day_number()
+
+  proved require days.is_date(day - 546)
+  claim never panics
+  claim 365 <= result <= 366
+  claim result == day - a_year_before(day)
+
+  proof is_twelve_months_back(date)
+  time.days_between(date.plus_months(-12) else panic("a compared year has a past"), date)
 }
 
 // Returns how many days into the span the holiday is, each time that it takes place.

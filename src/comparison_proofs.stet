@@ -10,11 +10,13 @@ spec fn describes(window: Window, terms: Terms) -> Bool {
     and days.is_date(origin(terms))
     and days.is_date(terms.last)
     and window.days.size == terms.last - origin(terms) + 1
-    and (every i, usual in window.usual_partners {
-      origin(terms) + usual == terms.usual(terms.first + i)
-    })
+    and match window.usual_partners {
+      :by_weekday(gap) =>
+        terms.alignment != :same_date and terms.first - gap == terms.usual(terms.first)
+      :by_date(partners) => terms.alignment == :same_date
+        and every i, usual in partners { origin(terms) + usual == terms.usual(terms.first + i) }
+    }
     and (terms.first - terms.last_years_first) is 364 | 371
-    and window.usual_match == (if terms.alignment == :same_date { :date } else { :weekday })
     and window.holiday_days.size == terms.schedule.holidays.size
     and (every index, holiday in terms.schedule.holidays {
       every at in 0..window.days.size {
@@ -82,13 +84,6 @@ proof fn is_twelve_months_back(date: Date) {
     and earlier.day_number() == a_year_before(date.day_number())
 
   if date.plus_months(-12) is some(earlier) { days.agrees_with_dates(earlier) }
-}
-
-spec fn are_first_choices(window: Window, choices: [Outcome<Size>]) -> Bool {
-  choices.size == window.days.size - window.start and every i, choice in choices {
-    window.first_choice(window.start + i) returns _
-      and window.first_choice(window.start + i) == choice
-  }
 }
 
 // An ordinary day's first choice is the day that the rules say it wants.

@@ -1,5 +1,8 @@
 // The rules for choosing a day's partner. Days here are indexes into a window, which holds this
-// fiscal year and the time before it.
+// fiscal year and the time before it. Each day chooses here as if it had no rival, and
+// matching_rivals.stet sees to it that no day is used twice.
+part matching_rivals, matching_proofs
+
 import ./schedule { StoreDay }
 
 // Anything longer ago than this is nearer to two years than to one.
@@ -14,20 +17,25 @@ const furthest_swap = 28
 
 pub data Window {
   days: List<StoreDay>,
-  last_start: Size,            // the last fiscal year's first day
-  start: Size,                 // this year's first day
-  usual_partners: List<Size>,  // one for each of this year's days. Two dates may share one
-  usual_match: Match,          // how a day matches its usual partner
+  last_start: Size,  // the last fiscal year's first day
+  start: Size,       // this year's first day
+  usual_partners: UsualPartners,
   // For each holiday, every day that it took place, even if that day counts as another.
   holiday_days: List<List<Int>>,
 }
-  where usual_match is :weekday | :date,
-    start + usual_partners.size == days.size,
-    every i, usual in usual_partners { usual < start + i },
-    usual_match == :date or every i, usual in usual_partners { usual == usual_partners[0] + i },
+  where start <= days.size,
+    match usual_partners {
+      :by_weekday(gap) => 0 < gap <= start
+      :by_date(partners) => start + partners.size == days.size
+        and every i, usual in partners { usual < start + i }
+    },
     every day in days {
       if day.holiday is some(index) { index < holiday_days.size }
     }
+
+pub type UsualPartners =
+  | by_weekday(gap: Size)  // each is the same number of days back
+  | by_date(List<Size>)    // one for each of this year's days. Two dates may share one
 
 pub type Match =
   | holiday  // the same holiday
@@ -73,17 +81,15 @@ pub fn Window.first_choice(self, today: Size) -> Outcome<Size> {
       and @days[usual].holiday is none
       and @days[today].is_open
       and @days[usual].is_open {
-    result == :paired(@usual_match, usual)
+    result == :paired(@usual_match(), usual)
   }
 
   claim match result {
     :paired(:holiday, partner) => @is_match(partner, today)
     :paired(:weekday | :date, _) =>
-      holiday is none and result == :paired(@usual_match, usual) and @is_in_last_year(usual)
-    :paired(:swap, partner) => holiday is none
-      and @is_in_last_year(usual)
-      and @days[usual].holiday is not none
-      and (@usual_match == :date or @is_freed_for(partner, today))
+      holiday is none and result == :paired(@usual_match(), usual) and @is_in_last_year(usual)
+    :paired(:swap, _) =>
+      holiday is none and @is_in_last_year(usual) and @days[usual].holiday is not none
     :left_out(reason) => (reason == :closed) == not @days[today].is_open
   }
 
@@ -125,13 +131,25 @@ pub fn Window.first_choice(self, today: Size) -> Outcome<Size> {
     return :left_out(:holiday_last_year)
   }
 
-  @pair(@usual_match, partner)
+  @pair(@usual_match(), partner)
 }
 
 pub fn Window.usual_partner(self, today: Size) -> Size {
   require @start <= today < @days.size
+  claim result < today
 
-  @usual_partners[today - @start]
+  match @usual_partners {
+    :by_weekday(gap) => today - gap
+    :by_date(partners) => partners[today - @start]
+  }
+}
+
+// What a day and its usual partner are said to match by.
+fn Window.usual_match(self) -> Match {
+  match @usual_partners {
+    :by_weekday(_) => :weekday
+    :by_date(_) => :date
+  }
 }
 
 fn Window.is_in_last_year(self, day: Size) -> Bool { @last_start <= day < @start }
@@ -210,16 +228,10 @@ internal fn Window.next_time(self, earlier: Size) -> Size? {
 fn Window.freed_day(self, today: Size) -> Size? {
   require @start <= today < @days.size, @days[today].holiday is none
   claim if result is some(free) { @is_in_last_year(free) and @days[free].holiday is none }
-
-  claim if result is some(free) and @usual_match == :weekday { @is_freed_for(free, today) }
   claim result == @trail_end(today, @days.size)
 
   var day = today
   for steps in 0..@days.size {
-    invariant if @usual_match == :weekday {
-      every limit in steps..@days.size + 1 { @trail_start(day, limit) == today }
-    }
-
     invariant @trail_end(day, @days.size - steps) == @trail_end(today, @days.size)
 
     usual = @usual_partner(day)
@@ -243,122 +255,4 @@ pub spec fn Window.trail_end(self, day: Int, limit: Int) -> Int? {
   if not @is_in_last_year(usual) { return none }
   if @days[usual].holiday is none { return usual }
   @trail_end(try @next_time(usual), limit - 1)
-}
-
-// How far back every day's usual partner is, when weekdays match.
-spec fn Window.gap(self) -> Int { @start - (@usual_partners.first() else 0) }
-
-// Follows a trail backward for at most `limit` steps. When weekdays match there's only one way
-// back, which is why two days never get the same free day.
-spec fn Window.trail_start(self, day: Int, limit: Int) -> Int {
-  decreases limit
-
-  if limit <= 0 or not (0 <= day < @days.size) or @days[day].holiday is none { return day }
-  earlier = @last_time(day) else return day
-  @trail_start(earlier + @gap(), limit - 1)
-}
-
-pub spec fn Window.is_freed_for(self, free: Int, today: Int) -> Bool {
-  @trail_start(free + @gap(), @days.size) == today
-}
-
-// Returns the first choice of each of this year's days.
-pub fn Window.first_choices(self) -> List<Outcome<Size>> {
-  claim never panics
-  claim result.size == @days.size - @start
-  claim every i, choice in result { choice == @first_choice(@start + i) }
-  claim are_below(result, @days.size)
-  claim if @usual_match == :weekday { are_distinct(result) }
-
-  List.filled_by(@days.size - @start, i => @first_choice(@start + i))
-}
-
-// Returns the outcome of each of this year's days.
-pub fn Window.outcomes(self) -> List<Outcome<Size>> {
-  claim if @usual_match == :date {
-    are_shared_out(@first_choices(), result)
-  } else {
-    result == @first_choices()
-  }
-
-  claim are_below(result, @days.size)
-  claim are_distinct(result)
-
-  choices = @first_choices()
-  if @usual_match == :date { share_out(choices, @days.size) } else { choices }
-}
-
-// Gives each partner to just one of the days that chose it. A usual partner goes before a swap, and
-// otherwise the earlier day goes first.
-fn share_out(choices: [Outcome<Size>], day_count: Size) -> List<Outcome<Size>> {
-  proved require are_below(choices, day_count)
-  claim are_shared_out(choices, result)
-  claim are_below(result, day_count)
-  claim are_distinct(result)
-
-  var winners: List<Size?> = List.filled(day_count, none)
-  for i, choice in choices {
-    invariant every day, winner in winners {
-      if winner is some(at) {
-        at < i and choices[at] is :paired(_, wanted) and wanted == day
-      }
-    }
-
-    invariant every other in 0..i {
-      if choices[other] is :paired(_, wanted) {
-        winners[wanted] is some(at) and (at == other or beats(choices, at, other))
-      }
-    }
-
-    :paired(how, partner) = choice else continue
-    is_taken = winners[partner] is some(winner)
-      and (how == :swap or choices[winner] is not :paired(:swap, _))
-    if not is_taken { winners[partner] = i }
-  }
-
-  List.filled_by(choices.size, i => match choices[i] {
-    :paired(:swap, partner) if winners[partner] != i => :left_out(:holiday_last_year)
-    :paired(_, partner) if winners[partner] != i => :left_out(:no_date_last_year)
-    else => choices[i]
-  })
-}
-
-// Whether two days chose the same partner, and the one at `a` goes first.
-pub spec fn beats(choices: [Outcome<Size>], a: Int, b: Int) -> Bool {
-  0 <= a < choices.size
-    and 0 <= b < choices.size
-    and choices[a] is :paired(how_a, partner_a)
-    and choices[b] is :paired(how_b, partner_b)
-    and partner_a == partner_b
-    and if (how_a == :swap) == (how_b == :swap) { a < b } else { how_b == :swap }
-}
-
-pub spec fn is_beaten(choices: [Outcome<Size>], at: Int) -> Bool {
-  any other in 0..choices.size { beats(choices, other, at) }
-}
-
-// A day keeps its choice unless it's beaten to it.
-pub spec fn are_shared_out(choices: [Outcome<Size>], outcomes: [Outcome<Size>]) -> Bool {
-  outcomes.size == choices.size and every i, choice in choices {
-    outcomes[i] == if is_beaten(choices, i) { lost(choice) } else { choice }
-  }
-}
-
-pub spec fn lost(choice: Outcome<Size>) -> Outcome<Size> {
-  :left_out(if choice is :paired(:swap, _) { :holiday_last_year } else { :no_date_last_year })
-}
-
-pub spec fn are_below(outcomes: [Outcome<Size>], day_count: Int) -> Bool {
-  every outcome in outcomes {
-    if outcome is :paired(_, partner) { partner < day_count }
-  }
-}
-
-// No day is used twice.
-pub spec fn are_distinct(outcomes: [Outcome<Size>]) -> Bool {
-  every j in 0..outcomes.size {
-    every i in 0..j {
-      if outcomes[i] is :paired(_, a) and outcomes[j] is :paired(_, b) { a != b }
-    }
-  }
 }

@@ -11,13 +11,11 @@ fn window(last_year: Str, this_year: Str) -> Window {
     if day.holiday is some(index) { holiday_days[index].push(at) }
   }
 
-  usual_partners = List.filled_by(this_year.size, i => Size(i))
   Window {
     days,
     last_start: 0,
     start: last_year.size,
-    usual_partners,
-    usual_match: :weekday,
+    usual_partners: :by_weekday(last_year.size),
     holiday_days,
   }
 }
@@ -69,7 +67,7 @@ test late_partners {
 // Here this year's second and third days both have last year's second as their usual partner.
 fn leap_window(last_year: Str, this_year: Str) -> Window {
   usual_partners = List.filled_by(this_year.size, i => Size(if i < 2 { i } else { i - 1 }))
-  Window { ..window(last_year, this_year), usual_partners, usual_match: :date }
+  Window { ..window(last_year, this_year), usual_partners: :by_date(usual_partners) }
 }
 
 fn leap_partners(last_year: Str, this_year: Str) -> Text { show(leap_window(last_year, this_year)) }
