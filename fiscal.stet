@@ -13,6 +13,7 @@ import ./src/figures
 import ./src/holidays
 import ./src/ledger
 import ./src/matching
+import ./src/money
 import ./src/sales
 import ./src/sales_rules { Request }
 import ./src/sales_totals { compares_like_with_like, counts_each_sale_once }
@@ -60,7 +61,7 @@ pub type StoreName = stores.Name
 pub type SettlingDays = stores.SettlingDays
 pub type NoSuchStore = stores.NoSuchStore
 
-pub type Money = spreading.Money
+pub type Money = money.Money
 pub type Spread = spreading.Spread
 pub type Basis = spreading.Basis
 pub type Piece = spreading.Piece

@@ -1,3 +1,4 @@
+import ./money { Money }
 import ./sample_files { AnyLayout }
 import ./samples { date }
 

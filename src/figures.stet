@@ -1,6 +1,6 @@
 // The sums in one row of a sales report, and the growth that they show.
 import decimal
-import ./spreading { Money }
+import ./money { Money }
 
 pub type Column =
   | sales
@@ -33,17 +33,17 @@ internal fn Figures.of(cents_in: fn(Column) -> i128) -> Figures? {
   }
 
   Figures {
-    sales: try money(cents_in(:sales)),
-    closed: try money(cents_in(:closed)),
-    new_store: try money(cents_in(:new_store)),
-    no_partner: try money(cents_in(:no_partner)),
-    unknown_last_year: try money(cents_in(:unknown_last_year)),
-    like_for_like: try money(cents_in(:like_for_like)),
-    last_year: try money(cents_in(:last_year)),
+    sales: try as_money(cents_in(:sales)),
+    closed: try as_money(cents_in(:closed)),
+    new_store: try as_money(cents_in(:new_store)),
+    no_partner: try as_money(cents_in(:no_partner)),
+    unknown_last_year: try as_money(cents_in(:unknown_last_year)),
+    like_for_like: try as_money(cents_in(:like_for_like)),
+    last_year: try as_money(cents_in(:last_year)),
   }
 }
 
-fn money(cents: i128) -> Money? { Money.units(try Int.of(cents)) }
+fn as_money(cents: i128) -> Money? { Money.units(try Int.of(cents)) }
 
 pub fn Figures.get(self, column: Column) -> Money {
   match column {

@@ -3,8 +3,8 @@ import time { Date }
 import ./comparison { ComparedDay }
 import ./days { Span }
 import ./figures { Column, Figures }
+import ./money { Money }
 import ./sales_rules { Books, is_in }
-import ./spreading { Money }
 import ./stores { Name, SettlingDays, Store }
 
 // Sales for the same store and date add up. A day with none is unknown, not zero.

@@ -4,11 +4,11 @@ import ./comparison { ComparedDay }
 import ./days { Weekday }
 import ./figures { Column }
 import ./holidays { Holiday, Listed, RanOut }
+import ./money { Money }
 import ./samples {
   AnyCalendar, AnySchedule, NearDay, NearSpan, date, nrf, span, trades_on, usual_partner,
 }
 import ./schedule { Schedule }
-import ./spreading { Money }
 import ./stores { Store }
 
 fn two_stores() -> Chain {

@@ -2,9 +2,8 @@
 import ./calendar { Calendar }
 import ./calendar_rules { Part, Rules, parts_fill }
 import ./days { Span }
+import ./money { Money }
 import ./schedule { Schedule, StoreDay }
-
-pub type Money = Decimal(2)
 
 // Which days were counted. An amount whose dates have no trading day still has to be booked, so
 // then every day counts.

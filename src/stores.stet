@@ -22,9 +22,12 @@ pub type Name = Text where not it.is_blank(), "can't be blank"
 pub type SettlingDays = Int where 0 <= it <= 3650
 pub type Stores = List<Store> where have_own_names(it), "two stores have the same name"
 
-// A CSV file's cells lose the spaces around them, so names have to differ by more than those.
+// What tells one store's name from another's. A CSV file's cells lose the spaces and tabs around
+// them, so those don't count. Nor do line breaks at either end, which a quoted cell keeps.
+pub fn name_key(name: Str) -> Str { name.trim() }
+
 fn have_own_names(stores: [Store]) -> Bool {
-  Set.of(stores.map(store => Text(store.name.trim()))).size == stores.size
+  Set.of(stores.map(store => Text(name_key(store.name)))).size == stores.size
 }
 
 pub data NoSuchStore { name: Text }
