@@ -73,6 +73,11 @@ pub fn month_end(year: Year, month: time.Month) -> Day {
   365 * years + leap_days + (153 * months + 2) / 5 - 719_469
 }
 
+// A day's number in a month, which is outside the month's own if the day is.
+internal spec fn day_of_month(day: Int, year: Year, month: time.Month) -> Int {
+  day - month_end(year, month) + time.days_in_month(year, month)
+}
+
 // Year ends and holidays are stated by `weekday_of` and `month_end`, so this ties those to the
 // standard library's calendar.
 pub proof fn agrees_with_dates(date: Date) {

@@ -1,7 +1,10 @@
 // Holidays, and the days that they fall on.
+part running_out
+
 import json { Json }
 import time { Date, DayNumber }
-import ./days { Span, Weekday, Year, month_end }
+import ./days { Span, Weekday, Year, day_of_month, month_end }
+import ./easter { easter, orthodox_easter }
 
 pub data Holiday is Json {
   name: Name,
@@ -60,44 +63,6 @@ fn are_all_by(dates: [Date], through: Date?) -> Bool {
   if through is some(end) { dates.all(date => date <= end) } else { true }
 }
 
-// Whether the holiday's days are known up to and including this one. A list that doesn't say runs
-// out when the holiday could next return, 50 weeks after its last day.
-pub spec fn Holiday.is_known_through(self, day: Int) -> Bool {
-  :listed(listed) = @on else return true
-  if listed.through is some(through) { return day <= through.day_number() }
-  last = listed.dates.last() else return true
-  day < last.day_number() + @offset + 7 * 50
-}
-
-// The refusal of dates that go past the end of a holiday's list. `through` is its last known day,
-// which is only none if the offset puts that before the year 0.
-pub data RanOut { holiday: Name, through: Date? }
-
-RanOut is Shown {
-  fn text(self) -> Text {
-    through = @through.map(date => date.text()) else "a day before the year 0"
-    "the days of {@holiday} are only known through {through}, so add dates or set `through`"
-  }
-}
-
-internal fn Holiday.check_known_through(self, date: Date) fails RanOut {
-  claim succeeds == @is_known_through(date.day_number())
-
-  if @last_known_day() is some(day) and day < date.day_number() {
-    fail RanOut { holiday: @name, through: DayNumber.of(day).map(n => Date.from_day_number(n)) }
-  }
-}
-
-// A yearly holiday can return in 50 weeks, so this many days after it are known to be clear.
-const days_clear = 349
-
-// Returns none if the holiday never runs out.
-fn Holiday.last_known_day(self) -> Int? {
-  :listed(listed) = @on else return none
-  if listed.through is some(through) { return through.day_number() }
-  (try listed.dates.last()).day_number() + @offset + days_clear
-}
-
 // Whether the holiday takes place on a day. The claims about trading days and comparisons go by
 // this, so it mustn't use `days_within` or its helpers. It does share the formulas for Easter.
 pub spec fn Holiday.falls_on(self, day: Int) -> Bool {
@@ -128,10 +93,6 @@ spec fn Rule.gives(self, day: Int, year: Year) -> Bool {
     :orthodox_easter => day == orthodox_easter(year)
     :listed(listed) => any date in listed.dates { date.year == year and date.day_number() == day }
   }
-}
-
-spec fn day_of_month(day: Int, year: Year, month: time.Month) -> Int {
-  day - month_end(year, month) + time.days_in_month(year, month)
 }
 
 // `falls_on` counts in day numbers. This says the same by a date's own month, day and weekday.
@@ -261,31 +222,3 @@ fn NthWeekday.day_in(self, year: Year) -> Int {
   // The first such weekday is in the month's first seven days, the second in the next seven.
   @weekday.on_or_before(end - time.days_in_month(year, @month) + 7 * (Int(@nth) + 1))
 }
-
-// Easter is the Sunday after the church's full moon, which its tables put on March 21 or up to 28
-// days later. The tables repeat every 19 years, apart from a correction in some centuries.
-fn easter(year: Year) -> Int {
-  // It's a Sunday from March 22 to April 25.
-  claim day_of_month(result, year, 3) >= 22
-    and day_of_month(result, year, 4) <= 25
-    and days.weekday_of(result) == :sunday
-
-  cycle_year = year.floor_mod(19)
-  century = year.floor_div(100)
-  correction = century - century.floor_div(4) - (8 * century + 13).floor_div(25)
-  moon = (19 * cycle_year + 15 + correction).floor_mod(30)
-  is_a_day_early = moon == 29 or (moon == 28 and cycle_year > 10)
-  sunday_after(month_end(year, 2) + 21 + if is_a_day_early { moon - 1 } else { moon })
-}
-
-// The Orthodox churches use the uncorrected tables, and the Julian calendar's March 21.
-fn orthodox_easter(year: Year) -> Int {
-  // It's a Sunday from March to July, since the Julian calendar drifts.
-  claim month_end(year, 2) < result <= month_end(year, 7) and days.weekday_of(result) == :sunday
-
-  julian_lag = year.floor_div(100) - year.floor_div(400) - 2
-  moon = (19 * year.floor_mod(19) + 15) % 30
-  sunday_after(month_end(year, 2) + 21 + julian_lag + moon)
-}
-
-fn sunday_after(day: days.Day) -> Int { Weekday.sunday.on_or_before(day + 7) }

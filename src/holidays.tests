@@ -1,4 +1,4 @@
-import ./samples { butchers_easter, date, falls_on, meeus_orthodox_easter, span }
+import ./samples { date, falls_on, span }
 
 fn dates_in(on: Rule, offset: Offset, year: time.Year) -> Text {
   whole_year = Span {
@@ -44,26 +44,6 @@ test dates_in {
   eid(), 0, 2034                       => ""
 }
 
-test "Easter agrees with another formula in every year" {
-  for year in 0..=9999 {
-    expect Date.from_day_number(easter(year)) == butchers_easter(year)
-  }
-}
-
-test "Orthodox Easter agrees with another formula in every year" {
-  for year in 0..=9999 {
-    expect Date.from_day_number(orthodox_easter(year)) == meeus_orthodox_easter(year)
-  }
-}
-
-// A comparison relies on this, when Easter crosses the year end.
-test "each Easter is 50 to 55 weeks after the one before" {
-  for year in 1..=9999 {
-    expect 7 * 50 <= easter(year) - easter(year - 1) <= 7 * 55
-    expect 7 * 50 <= orthodox_easter(year) - orthodox_easter(year - 1) <= 7 * 55
-  }
-}
-
 test "an nth weekday agrees with a search of the month" (rule: NthWeekday, year: time.Year) {
   month = time.YearMonth { year, month: rule.month }
   found = month.first_day()
@@ -86,33 +66,6 @@ test "a span's first and last days count" {
   christmas = Holiday { name: "Christmas", on: fixed(12, 25) }
   expect christmas.days_within(span("2023-12-25", "2024-12-25")).size == 2
   expect christmas.days_within(span("2023-12-26", "2024-12-24")).is_empty()
-}
-
-// The day that a refusal of the last date names.
-fn runs_out(dates: [Str], through: Str?, offset: Offset) -> Text {
-  listed = Listed { dates: dates.map(text => date(text)), through: through.map(text => date(text)) }
-  Holiday { name: "it", on: :listed(listed), offset }.check_known_through(
-    date("9999-12-31")
-  ) catch e {
-    return e.through.map(day => day.text()) else "before any date"
-  }
-
-  "never"
-}
-
-test runs_out {
-  ["2022-06-10", "2023-06-10"], none, 0 => "2024-05-24"
-  ["2023-06-10"], none, -2              => "2024-05-22"
-  ["2023-06-10"], none, -365            => "2023-05-25"
-  ["2023-06-10"], "2023-06-10", 5       => "2023-06-10"
-  ["2023-06-10"], "9999-12-31", -5      => "never"
-  [], none, 0                           => "never"
-  [], "2023-06-10", 0                   => "2023-06-10"
-  ["9999-01-15"], none, 0               => "9999-12-30"
-  ["9999-01-16"], none, 0               => "never"
-  ["9999-12-31"], none, 365             => "never"
-  ["0000-01-17"], none, -365            => "0000-01-01"
-  ["0000-01-16"], none, -365            => "before any date"
 }
 
 test "listed dates have to be yearly" {
