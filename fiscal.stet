@@ -10,6 +10,7 @@ import ./src/comparison
 import ./src/comparison_rules { Terms, uses_no_day_twice }
 import ./src/days
 import ./src/figures
+import ./src/holiday_lists
 import ./src/holidays
 import ./src/ledger
 import ./src/matching
@@ -50,7 +51,7 @@ pub type HolidayRule = holidays.Rule
 pub type MonthDay = holidays.MonthDay
 pub type NthWeekday = holidays.NthWeekday
 pub type Nth = holidays.Nth
-pub type Listed = holidays.Listed
+pub type Listed = holiday_lists.Listed
 pub type RanOut = holidays.RanOut
 
 // A Chain lists its stores, and gives the `schedule_of` each.

@@ -1,5 +1,6 @@
 import ./calendar_rules { Rules }
-import ./holidays { Holiday, Listed }
+import ./holiday_lists { Listed }
+import ./holidays { Holiday }
 import ./samples {
   AnyCalendar, AnySchedule, closed, date, ended_holiday, falls_on, fixed_holiday, nrf, span,
   trades_on, usual_partner,

@@ -5,6 +5,8 @@ import json { Json }
 import time { Date, DayNumber }
 import ./days { Span, Weekday, Year, day_of_month, month_end }
 import ./easter { easter, orthodox_easter }
+import ./holiday_lists { Listed }
+import ./yearly { shortest_year }
 
 pub data Holiday is Json {
   name: Name,
@@ -31,37 +33,6 @@ pub data MonthDay { month: time.Month, day: time.Day }
 
 pub type Nth = first | second | third | fourth | last
 pub data NthWeekday { nth: Nth, weekday: Weekday, month: time.Month }
-
-// A holiday is compared with the last time that it took place, so it has to be a yearly event. Each
-// day of a longer festival is a holiday of its own.
-pub data Listed {
-  dates: List<Date>,
-  through: Date? = none,  // the last day for which the holiday's days are known, with no offset
-}
-  where not are_twice_yearly(dates),
-    "three of the dates are within 55 weeks, so list each of a year's two as a holiday of its own",
-    are_yearly(dates), "the dates have to be in order, and more than half a year apart",
-    are_all_by(dates, through), "`through` can't be before the last date"
-
-const half_year = 183
-
-fn are_yearly(dates: [Date]) -> Bool {
-  every i in 1..dates.size { time.days_between(dates[i - 1], dates[i]) > half_year }
-}
-
-// A yearly holiday can take this long to return.
-const longest_year = 7 * 55
-
-// Dates that are out of order are left to `are_yearly`, whose message says so.
-fn are_twice_yearly(dates: [Date]) -> Bool {
-  is_in_order = every i in 1..dates.size { time.days_between(dates[i - 1], dates[i]) > 0 }
-  is_in_order
-    and any i in 2..dates.size { time.days_between(dates[i - 2], dates[i]) <= longest_year }
-}
-
-fn are_all_by(dates: [Date], through: Date?) -> Bool {
-  if through is some(end) { dates.all(date => date <= end) } else { true }
-}
 
 // Whether the holiday takes place on a day. The claims about trading days and comparisons go by
 // this, so it mustn't use `days_within` or its helpers. It does share the formulas for Easter.
@@ -123,19 +94,6 @@ pub proof fn falls_on_its_date(holiday: Holiday, date: Date) {
   }
 
   prove falls == holiday.on.gives(date.day_number(), date.year)
-}
-
-// A holiday is compared with the last time that it took place, so a list of two sales a year would
-// have summer compared with winter. No list can be made that has three dates within 55 weeks.
-pub proof fn never_thrice_in_55_weeks(listed: Listed, first: Size, second: Size, third: Size) {
-  require first < second < third < listed.dates.size
-  decreases third
-
-  claim listed.dates[third].day_number() - listed.dates[first].day_number() > 7 * 55
-
-  if third > first + 2 {
-    never_thrice_in_55_weeks(listed, first, first + 1, third - 1)
-  }
 }
 
 // Returns the days in a span on which the holiday falls, in order.

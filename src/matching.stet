@@ -4,13 +4,10 @@
 part matching_rivals, matching_proofs
 
 import ./schedule { StoreDay }
+import ./yearly { longest_year, shortest_year }
 
 // Anything longer ago than this is nearer to two years than to one.
 pub const year_and_a_half = 546
-
-// How far apart two Easters can be. The lunar and fixed holidays stay within that.
-const shortest_year = 350
-const longest_year = 385
 
 // A swap that's further than this from the usual partner is in another season.
 const furthest_swap = 28

@@ -29,12 +29,11 @@ internal fn Holiday.check_known_through(self, date: Date) fails RanOut {
   }
 }
 
-// A yearly holiday can return in 50 weeks, so this many days after it are known to be clear.
-const days_clear = 349
-
 // Returns none if the holiday never runs out.
 fn Holiday.last_known_day(self) -> Int? {
   :listed(listed) = @on else return none
   if listed.through is some(through) { return through.day_number() }
-  (try listed.dates.last()).day_number() + @offset + days_clear
+
+  // The days before it could next return are known to be clear.
+  (try listed.dates.last()).day_number() + @offset + shortest_year - 1
 }

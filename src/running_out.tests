@@ -1,4 +1,5 @@
-import ./holidays { Holiday, Listed, Offset }
+import ./holiday_lists { Listed }
+import ./holidays { Holiday, Offset }
 import ./samples { date }
 
 // The day that a refusal of the last date names.

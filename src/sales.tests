@@ -3,7 +3,8 @@ import time { Date }
 import ./comparison { ComparedDay }
 import ./days { Weekday }
 import ./figures { Column }
-import ./holidays { Holiday, Listed, RanOut }
+import ./holiday_lists { Listed }
+import ./holidays { Holiday, RanOut }
 import ./money { Money }
 import ./samples {
   AnyCalendar, AnySchedule, NearDay, NearSpan, date, nrf, span, trades_on, usual_partner,

@@ -4,7 +4,8 @@ import ./calendar { Calendar }
 import ./calendar_rules { Naming, Rules, Weeks }
 import ./comparison { Alignment }
 import ./days { Span, Weekday }
-import ./holidays { Holiday, Listed, MonthDay, Name, NthWeekday }
+import ./holiday_lists { Listed }
+import ./holidays { Holiday, MonthDay, Name, NthWeekday }
 import ./schedule { Schedule }
 import ./year_end { YearEnd }
 
