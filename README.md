@@ -270,9 +270,9 @@ so long as memory lasts.
 The proofs go by definitions that are worth reading: [calendar_rules.stet](src/calendar_rules.stet),
 [comparison_rules.stet](src/comparison_rules.stet), [sales_rules.stet](src/sales_rules.stet), and the
 spec functions in [holidays.stet](src/holidays.stet), [schedule.stet](src/schedule.stet),
-[stores.stet](src/stores.stet), [sales_totals.stet](src/sales_totals.stet),
-[sales_by_week.stet](src/sales_by_week.stet), [spreading.stet](src/spreading.stet) and
-[unknown_days.stet](src/unknown_days.stet). They take the standard library's dates and decimals as
+[stores.stet](src/stores.stet), [sales_proofs.stet](src/sales_proofs.stet),
+[sales_by_week_proofs.stet](src/sales_by_week_proofs.stet), [spreading.stet](src/spreading.stet) and
+[running_out_proofs.stet](src/running_out_proofs.stet). They take the standard library's dates and decimals as
 right.
 
 Only tested:

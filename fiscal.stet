@@ -15,13 +15,13 @@ import ./src/holidays
 import ./src/ledger
 import ./src/matching
 import ./src/money
+import ./src/running_out_proofs { may_turn_out_as }
 import ./src/sales
+import ./src/sales_proofs { compares_like_with_like, counts_each_sale_once }
 import ./src/sales_rules { Request }
-import ./src/sales_totals { compares_like_with_like, counts_each_sale_once }
 import ./src/schedule
 import ./src/spreading
 import ./src/stores
-import ./src/unknown_days { may_turn_out_as }
 import ./src/year_end
 
 pub type Span = days.Span
@@ -98,7 +98,7 @@ pub fn spread(amount: Money, dates: Span, fiscal_calendar: Calendar, store: Sche
     }
   } by {
     if may_turn_out_as(store, actual) {
-      unknown_days.spread_stays_right(result, dates, fiscal_calendar.rules, store, actual)
+      running_out_proofs.spread_stays_right(result, dates, fiscal_calendar.rules, store, actual)
     }
   }
 
@@ -146,7 +146,7 @@ pub fn compare(
     }
   } by {
     if may_turn_out_as(store, actual) {
-      unknown_days.comparison_stays_right(day, terms, Terms { ..terms, schedule: actual })
+      running_out_proofs.comparison_stays_right(day, terms, Terms { ..terms, schedule: actual })
     }
   }
 
@@ -183,7 +183,7 @@ pub fn sales_report(
   claim if succeeds {
     every i, section in result { counts_each_sale_once(section, sold) }
   } by {
-    sales_totals.each_sale_counts_once(request, by, i, section)
+    sales_proofs.each_sale_counts_once(request, by, i, section)
   }
 
   claim if succeeds {
@@ -193,7 +193,7 @@ pub fn sales_report(
       }
     }
   } by {
-    sales_totals.pairs_are_fair(request, store, section.dates, section.stores[i].figures)
+    sales_proofs.pairs_are_fair(request, store, section.dates, section.stores[i].figures)
   }
 
   // If its stores and its year are good, it's only refused for a sum of its own that's too large.

@@ -7,11 +7,11 @@ import ./amounts { Amount }
 import ./calendar
 import ./comparison { Alignment, compare }
 import ./ledger { Sale }
-import ./reports { Table }
 import ./sales { Grouping }
 import ./sales_file
 import ./setup { Setup }
 import ./stores { Chain }
+import ./tables { Table }
 
 // Works with a retail fiscal calendar. SETUP is a JSON file that describes it. The output is CSV.
 type Command =
