@@ -17,6 +17,7 @@ import ./src/matching
 import ./src/money
 import ./src/running_out_proofs { may_turn_out_as }
 import ./src/sales
+import ./src/sales_by_week_proofs { is_sum_of_weeks }
 import ./src/sales_proofs { compares_like_with_like, counts_each_sale_once }
 import ./src/sales_rules { Request }
 import ./src/schedule
@@ -194,6 +195,23 @@ pub fn sales_report(
     }
   } by {
     sales_proofs.pairs_are_fair(request, store, section.dates, section.stores[i].figures)
+  }
+
+  // In every column, for each store and for the chain, it's the sum of the same report by week.
+  claim if succeeds {
+    every weeks: List<Section> {
+      every i, section in result {
+        every store: Int? {
+          every column: Column {
+            if request.is_answered(:week, weeks) { is_sum_of_weeks(section, weeks, store, column) }
+          }
+        }
+      }
+    }
+  } by {
+    if request.is_answered(:week, weeks) {
+      sales_by_week_proofs.weeks_add_up(request, weeks, by, result, i, store, column)
+    }
   }
 
   // If its stores and its year are good, it's only refused for a sum of its own that's too large.

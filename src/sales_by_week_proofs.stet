@@ -12,7 +12,12 @@ pub spec fn cell(section: Section, store: Int?, column: Column) -> Int {
   if 0 <= index < section.stores.size { cents_in(section.stores[index].figures, column) } else { 0 }
 }
 
-// `sales_report` claims that its answers meet these requirements.
+// Whether a section's cell is the sum of that cell in the weeks that it covers.
+pub spec fn is_sum_of_weeks(whole: Section, weeks: [Section], store: Int?, column: Column) -> Bool {
+  cell(whole, store, column)
+    == weeks.sum(week => if whole.dates.covers(week.dates) { cell(week, store, column) } else { 0 })
+}
+
 pub proof fn weeks_add_up(
   request: Request,
   weeks: [Section],
@@ -27,8 +32,7 @@ pub proof fn weeks_add_up(
   require request.is_answered(:week, weeks), request.is_answered(by, report)
   require 0 <= index < report.size
 
-  claim cell(whole, store, column)
-    == weeks.sum(week => if whole.dates.covers(week.dates) { cell(week, store, column) } else { 0 })
+  claim is_sum_of_weeks(whole, weeks, store, column)
 
   calendar_rules.years_are_whole_weeks(request.calendar.rules, request.year)
   prove request.is_section(by, index, whole.dates) and request.has_its_rows(whole)
