@@ -1,10 +1,8 @@
 import ./calendar_rules { Rules }
 import ./holiday_lists { Listed }
 import ./holidays { Holiday }
-import ./samples {
-  AnyCalendar, AnySchedule, closed, date, ended_holiday, falls_on, fixed_holiday, nrf, span,
-  trades_on, usual_partner,
-}
+import ./samples { AnyCalendar, AnySchedule, closed, date, ended_holiday, fixed_holiday, nrf, span }
+import ./slow_models { falls_on, holiday_on, trades_on, usual_partner }
 import ./year_end { YearEnd }
 
 fn outcome_on(
@@ -72,9 +70,14 @@ test "in a year with two Easters, the second meets the first" {
   expect outcome_on("2024-03-31", schedule, calendar) == "holiday 2023-04-09"
 }
 
+// A holiday that takes place just twice.
+fn held_on(name: holidays.Name, earlier: Str, later: Str) -> Holiday {
+  ended_holiday(name, [date(earlier), date(later)])
+}
+
 // The outcome on the second of a listed holiday's two dates.
 fn listed_outcome(earlier: Str, later: Str) -> Text {
-  outcome_on(later, Schedule { holidays: [sale("Fair", earlier, later)] })
+  outcome_on(later, Schedule { holidays: [held_on("Fair", earlier, later)] })
 }
 
 // Fiscal 2023 starts on 2023-01-29, and fiscal 2024 on 2024-02-04.
@@ -98,16 +101,13 @@ test listed_outcome {
   "2023-01-28", "2024-02-18" => "no_holiday_last_year"
 }
 
-// The outcome of the day whose usual partner is 2023-06-10, when that day's sale moves to `moved`.
+// The outcome of the day whose usual partner is 2023-06-10, when that day's holiday moves to
+// `moved`.
 fn swap_outcome(moved: Str, alignment: Alignment) -> Text {
-  schedule = Schedule { holidays: [sale("Sale", "2023-06-10", moved)] }
+  schedule = Schedule { holidays: [held_on("Sale", "2023-06-10", moved)] }
   expect outcome_on(moved, schedule, alignment: alignment) == "holiday 2023-06-10"
   today = if alignment == :restated { "2024-06-08" } else { "2024-06-15" }
   outcome_on(today, schedule, alignment: alignment)
-}
-
-fn sale(name: holidays.Name, earlier: Str, later: Str) -> Holiday {
-  ended_holiday(name, [date(earlier), date(later)])
 }
 
 test swap_outcome {
@@ -122,10 +122,16 @@ test swap_outcome {
 }
 
 test "only the day that a swap ends on has to be near" {
-  there_and_back = [sale("A", "2023-06-10", "2024-09-07"), sale("B", "2023-09-09", "2024-06-15")]
+  there_and_back = [
+    held_on("A", "2023-06-10", "2024-09-07"),
+    held_on("B", "2023-09-09", "2024-06-15"),
+  ]
   expect outcome_on("2024-06-08", Schedule { holidays: there_and_back }) == "swap 2023-06-17"
 
-  three_weeks_each = [sale("A", "2023-06-10", "2024-06-29"), sale("B", "2023-07-01", "2024-07-20")]
+  three_weeks_each = [
+    held_on("A", "2023-06-10", "2024-06-29"),
+    held_on("B", "2023-07-01", "2024-07-20"),
+  ]
   expect outcome_on("2024-06-08", Schedule { holidays: three_weeks_each }) == "holiday_last_year"
 }
 
@@ -172,13 +178,13 @@ test "a leap day that starts its fiscal year gets February 28, and one that ends
 }
 
 test "a holiday that moves to February 28 leaves its date to the 29th, and not to a swap" {
-  moved = [sale("Sale", "2023-02-22", "2024-02-28")]
+  moved = [held_on("Sale", "2023-02-22", "2024-02-28")]
   expect by_date("2024-02-29", moved) == "date 2023-02-28"
   expect by_date("2024-02-22", moved) == "holiday_last_year"
   expect by_date("2024-02-22", moved, [span("2024-02-29", "2024-02-29")]) == "swap 2023-02-28"
 }
 
-// A slow model of `same_date`, from the words of the ticket and NOTES.md. It hands out last year's
+// A slow model of `same_date`, from "Comparing" in README.md and NOTES.md. It hands out last year's
 // days to the ordinary trading days one at a time, and leaves the swaps until last.
 fn model_by_date(year: Int, calendar: Calendar, schedule: Schedule) -> Map<Date, Outcome<Date>> {
   (this_year, last_year) = (calendar.year(year).dates, calendar.year(year - 1).dates)
@@ -215,7 +221,7 @@ fn model_free_day(usual: Date, year: Int, calendar: Calendar, schedule: Schedule
   var day = usual, seen = Set<Date>()
   while calendar.locate(day).year == year - 1 and seen.add(day) {
     holiday = schedule.holidays.first_where(one => falls_on(one, day)) else return day
-    :listed(listed) = holiday.on else panic("it's a sale")
+    :listed(listed) = holiday.on else panic("these holidays are all listed")
     moved = listed.dates[1]
     if day == moved or calendar.locate(moved).year != year { return none }
     if holiday_on(schedule, moved) != holiday.name { return none }
@@ -266,10 +272,6 @@ test "around a leap day, dates and swaps agree with handing out one day at a tim
 test "a year whose past is before the year 0 is refused" {
   expect compare(1, nrf(), Schedule {}) fails :year_out_of_range(1)
   expect compare(each(2, 9998), nrf(), Schedule {}, each(Alignment.all)) succeeds
-}
-
-fn holiday_on(schedule: Schedule, day: Date) -> Text? {
-  schedule.holidays.first_where(holiday => falls_on(holiday, day)).map(holiday => holiday.name)
 }
 
 type RecentYear = Int where 2017 <= it <= 2026

@@ -1,5 +1,5 @@
 import time { Date }
-import ./samples { butchers_easter, meeus_orthodox_easter }
+import ./slow_models { butchers_easter, meeus_orthodox_easter }
 
 test "Easter agrees with another formula in every year" {
   for year in 0..=9999 {

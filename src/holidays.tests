@@ -1,4 +1,5 @@
-import ./samples { date, falls_on, span }
+import ./samples { date, span }
+import ./slow_models { falls_on }
 
 fn dates_in(on: Rule, offset: Offset, year: time.Year) -> Text {
   whole_year = Span {

@@ -6,10 +6,9 @@ import ./figures { Column }
 import ./holiday_lists { Listed }
 import ./holidays { Holiday, RanOut }
 import ./money { Money }
-import ./samples {
-  AnyCalendar, AnySchedule, NearDay, NearSpan, date, nrf, span, trades_on, usual_partner,
-}
+import ./samples { AnyCalendar, AnySchedule, NearDay, NearSpan, date, nrf, span }
 import ./schedule { Schedule }
+import ./slow_models { trades_on, usual_partner }
 import ./stores { Store }
 
 fn two_stores() -> Chain {
@@ -99,8 +98,9 @@ fn random_sales(chain: Chain, year: FiscalYear, seed: u64) -> List<Sale> {
   sold
 }
 
-// A slow model, from the ticket's words, that takes one sale at a time. It returns the cents in
-// each column, by the section's number and the store's name, which is empty for the chain.
+// A slow model of "Like-for-like sales" in README.md, which takes one sale at a time. It returns
+// the cents in each column, by the section's number and the store's name, which is empty for the
+// chain.
 fn model(
   year: Int,
   calendar: Calendar,

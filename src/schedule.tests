@@ -1,4 +1,5 @@
-import ./samples { AnySchedule, NearSpan, closed, falls_on, fixed_holiday, span, trades_on }
+import ./samples { AnySchedule, NearSpan, closed, fixed_holiday, span }
+import ./slow_models { falls_on, trades_on }
 
 test "weekdays, closures and holidays each shut the store" {
   schedule = Schedule {

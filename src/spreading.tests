@@ -1,4 +1,5 @@
-import ./samples { AnyCalendar, AnySchedule, NearSpan, nrf, span, trades_on }
+import ./samples { AnyCalendar, AnySchedule, NearSpan, nrf, span }
+import ./slow_models { trades_on }
 
 fn amounts(amount: Money, dates: Span, schedule: Schedule = Schedule {}) -> List<Money> {
   spread(amount, dates, nrf(), schedule).pieces.map(piece => piece.amount)
