@@ -276,70 +276,93 @@ test "a year whose past is before the year 0 is refused" {
 
 type RecentYear = Int where 2017 <= it <= 2026
 
-test "every pair is fair, and no fair pair is missed" (
+test "a comparison has every date, with its holiday and its usual partner" (
   any_calendar: AnyCalendar,
   any_schedule: AnySchedule,
   year: RecentYear,
   alignment: Alignment,
 ) {
   (calendar, schedule) = (any_calendar.build(), any_schedule.build())
-  (this_year, last_year) = (calendar.year(year), calendar.year(year - 1))
+  this_year = calendar.year(year).dates
   compared = compare(year, calendar, schedule, alignment)
-  expect compared.map(day => day.date) == this_year.dates.first.through(this_year.dates.last)
-
-  last_dates = last_year.dates.first.through(last_year.dates.last)
-  usual_match: matching.Match = if alignment == :same_date { :date } else { :weekday }
-  var used = Set<Date>()
+  expect compared.map(day => day.date) == this_year.first.through(this_year.last)
   for day in compared {
-    usual = usual_partner(day.date, calendar, alignment)
-    expect day.usual_partner == usual
+    expect day.holiday == holiday_on(schedule, day.date)
+    expect day.usual_partner == usual_partner(day.date, calendar, alignment)
+  }
+}
+
+// How many days ago last year's holiday may have been. Those of an AnySchedule return in 350 to 385
+// days, but for the leap day, which takes years. The margin keeps these tests from sharing the
+// code's limits, and is too narrow to let in the time before.
+const fewest_days_ago = 330
+const most_days_ago = 400
+
+test "every pair is fair" (
+  any_calendar: AnyCalendar,
+  any_schedule: AnySchedule,
+  year: RecentYear,
+  alignment: Alignment,
+) {
+  (calendar, schedule) = (any_calendar.build(), any_schedule.build())
+  last_year = calendar.year(year - 1).dates
+  var used = Set<Date>()
+  for day in compare(year, calendar, schedule, alignment) {
+    :paired(how, partner) = day.outcome else continue
+    expect not used.has(partner)
+    used.add(partner)
+
     holiday = holiday_on(schedule, day.date)
-    expect day.holiday == holiday
-    if day.outcome is :paired(how, partner) {
-      expect not used.has(partner)
-      used.add(partner)
-      expect trades_on(schedule, day.date) and trades_on(schedule, partner)
-      expect holiday_on(schedule, partner) == holiday
-      expect (how == :holiday) == (holiday is not none)
-      expect if how == :holiday {
-        330 <= time.days_between(partner, day.date) <= 400
-      } else {
-        last_dates.has(partner)
-      }
+    expect trades_on(schedule, day.date) and trades_on(schedule, partner)
+    expect holiday_on(schedule, partner) == holiday
+    expect (how == :holiday) == (holiday is not none)
+    expect how == :holiday or last_year.first <= partner <= last_year.last
 
-      if how == :weekday { expect partner.weekday() == day.date.weekday() }
-      if how == :date {
-        expect (partner.year, partner.month) == (day.date.year - 1, day.date.month)
-      }
-
-      if how == :swap { expect time.days_between(usual, partner).abs() <= 28 }
+    usual = usual_partner(day.date, calendar, alignment)
+    expect match how {
+      :holiday => fewest_days_ago <= time.days_between(partner, day.date) <= most_days_ago
+      :weekday => partner.weekday() == day.date.weekday()
+      :date => (partner.year, partner.month) == (day.date.year - 1, day.date.month)
+      :swap => time.days_between(usual, partner).abs() <= 28
     }
+  }
+}
 
-    if not trades_on(schedule, day.date) { continue }
-    wanted = if holiday is none {
-      last_dates.first_where(earlier => earlier == usual)
-    } else {
-      (day.date.plus_days(-400) else panic("in range")).through(day.date)
-        .first_items(71)
-        .first_where(earlier => holiday_on(schedule, earlier) == holiday)
-    }
+// A slow model of the partner that a day has a right to, with no swap. It's last year's holiday, or
+// an ordinary day's usual partner if that's ordinary too. The store has to trade on both days.
+fn fair_partner(day: Date, calendar: Calendar, schedule: Schedule, alignment: Alignment) -> Date? {
+  if not trades_on(schedule, day) { return none }
+  holiday = holiday_on(schedule, day)
+  partner = if holiday is none {
+    usual = usual_partner(day, calendar, alignment)
+    if calendar.locate(usual).year != calendar.locate(day).year - 1 { return none }
+    usual
+  } else {
+    a_year_ago = days_before(day, most_days_ago).through(days_before(day, fewest_days_ago))
+    try a_year_ago.first_where(earlier => holiday_on(schedule, earlier) == holiday)
+  }
 
-    if wanted is some(fair)
-        and trades_on(schedule, fair)
-        and holiday_on(schedule, fair) == holiday {
-      eve = day.date.plus_days(-1) else panic("in range")
-      is_taken = alignment == :same_date
-        and (day.date.month, day.date.day) == (2, 29)
-        and holiday is none
-        and this_year.dates.has(eve)
-        and trades_on(schedule, eve)
-        and holiday_on(schedule, eve) is none
-      expect day.outcome
-        == if is_taken {
-          :left_out(:no_date_last_year)
-        } else {
-          :paired(if holiday is none { usual_match } else { :holiday }, fair)
-        }
-    }
+  is_fair = trades_on(schedule, partner) and holiday_on(schedule, partner) == holiday
+  if is_fair { partner } else { none }
+}
+
+fn days_before(day: Date, count: Int) -> Date { day.plus_days(-count) else panic("in range") }
+
+// If two days have a right to one partner, as February 28 and 29 can, the earlier gets it.
+test "no fair pair is missed" (
+  any_calendar: AnyCalendar,
+  any_schedule: AnySchedule,
+  year: RecentYear,
+  alignment: Alignment,
+) {
+  (calendar, schedule) = (any_calendar.build(), any_schedule.build())
+  usual_match: matching.Match = if alignment == :same_date { :date } else { :weekday }
+  var taken = Set<Date>()
+  for day in compare(year, calendar, schedule, alignment) {
+    partner = fair_partner(day.date, calendar, schedule, alignment) else continue
+    how = if holiday_on(schedule, day.date) is none { usual_match } else { :holiday }
+    expect day.outcome
+      == if taken.has(partner) { :left_out(:no_date_last_year) } else { :paired(how, partner) }
+    taken.add(partner)
   }
 }
