@@ -34,7 +34,7 @@ Comparing:
 - A comparison is of one fiscal year. `--period` prints some of its rows, and never changes a partner.
 - The week without a partner is always the year's last, week 53, even if `extra_week_period` lengthens an earlier period.
 - A holiday whose own usual partner isn't in the last fiscal year leaves no day free for a swap.
-- If two holidays share a day, the one that's listed later isn't matched in that year or the next, even if the first has no use for the day.
+- If two holidays share a day, either can close the store. The one that's listed later isn't matched in that year or the next, even if the first has no use for the day.
 - With `same-date`, February 29 gets last year's 28th if this year's 28th has no use for it, being closed, a holiday or in another fiscal year. If last year's 28th was closed, both have `closed_last_year`.
 
 Sales:

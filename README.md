@@ -1,21 +1,110 @@
 # Retail fiscal calendar
 
-A Stet library, with a small command, for fiscal years that are made of whole weeks. It builds the
-calendar with its occasional 53rd week, spreads amounts over periods by trading days, pairs each
-trading day with a fair day from last year, and reports a chain's like-for-like sales.
+This program is for retail accountants whose fiscal years are made of whole weeks. It builds the
+calendar, spreads amounts such as rent over its periods, finds a fair day from last year to compare
+each day with, and reports a chain's like-for-like sales. It's a [Stet library](#the-library), with a
+small command that drives it.
 
-## The command
+Three terms come up throughout:
+- A year of 52 weeks is a day or two short of a calendar year. So about every five or six years, the
+  fiscal year gets a **53rd week** to catch up. One of its periods is then a week longer.
+- A **trading day** is a day on which the store is open. You say which weekdays, holidays and other
+  dates it's closed on.
+- A day's **partner** is the day from last year that it's compared with. A holiday's partner is the
+  same holiday. An ordinary day normally gets its *usual partner*, which is the same weekday 52 weeks
+  earlier, unless you ask for another alignment. A day that has no fair partner is left out.
+
+## A first run
+Build the command in this folder:
 
     stet build -o tmp/fiscal
 
-    tmp/fiscal calendar examples/nrf.json 2023
-    tmp/fiscal locate examples/nrf.json 2024-02-03 2024-02-04
-    tmp/fiscal spread examples/nrf.json examples/amounts.csv
-    tmp/fiscal compare examples/nrf.json 2025 --period 3
-    tmp/fiscal compare examples/nrf.json 2024 --align same-week
-    tmp/fiscal compare examples/nrf.json 2025 --align same-date
-    tmp/fiscal compare examples/chain.json 2025 --store South
-    tmp/fiscal sales examples/chain.json 2025 examples/sales.csv --by week
+You describe your calendar, holidays and closures in a [setup file](#the-setup-file). These examples
+use [examples/nrf.json](examples/nrf.json). Its years end on the Saturday nearest the end of January,
+and each quarter has periods of 4, 5 and 4 weeks. Its store is closed for Easter, Thanksgiving and
+Christmas, and for a refit from August 1 to 7, 2024.
+
+First, list a year's periods. Fiscal 2023 has a 53rd week, so its last period has five weeks:
+
+```console
+$ tmp/fiscal calendar examples/nrf.json 2023
+year,period,first,last,weeks
+2023,1,2023-01-29,2023-02-25,4
+2023,2,2023-02-26,2023-04-01,5
+2023,3,2023-04-02,2023-04-29,4
+2023,4,2023-04-30,2023-05-27,4
+2023,5,2023-05-28,2023-07-01,5
+2023,6,2023-07-02,2023-07-29,4
+2023,7,2023-07-30,2023-08-26,4
+2023,8,2023-08-27,2023-09-30,5
+2023,9,2023-10-01,2023-10-28,4
+2023,10,2023-10-29,2023-11-25,4
+2023,11,2023-11-26,2023-12-30,5
+2023,12,2023-12-31,2024-02-03,5
+```
+
+Next, spread some amounts. Each covers a range of dates, and is shared among the periods by their
+trading days:
+
+```console
+$ cat examples/amounts.csv
+id,first,last,amount
+insurance,2024-02-04,2024-05-04,10000.00
+rebate,2024-02-01,2024-02-29,-500.00
+refit,2024-08-01,2024-08-07,2100.00
+$ tmp/fiscal spread examples/nrf.json examples/amounts.csv
+id,year,period,first,last,days,basis,amount
+insurance,2024,1,2024-02-04,2024-03-02,28,trading_days,3111.11
+insurance,2024,2,2024-03-03,2024-04-06,34,trading_days,3777.78
+insurance,2024,3,2024-04-07,2024-05-04,28,trading_days,3111.11
+rebate,2023,12,2024-02-01,2024-02-03,3,trading_days,-51.72
+rebate,2024,1,2024-02-04,2024-02-29,26,trading_days,-448.28
+refit,2024,6,2024-08-01,2024-08-03,3,calendar_days,900.00
+refit,2024,7,2024-08-04,2024-08-07,4,calendar_days,1200.00
+```
+
+Period 2 counts 34 of its 35 days, because the store is closed for Easter. The refit has no trading
+day at all, so it's spread by calendar days.
+
+Last, compare fiscal 2024 with the year before. Every trading day gets a row, so this shows just the
+end of period 2:
+
+```console
+$ tmp/fiscal compare examples/nrf.json 2024 --period 2 | sed -n '1p; 27,$p'
+date,period,week,holiday,last_year,match,reason
+2024-03-28,2,8,,2023-03-30,weekday,
+2024-03-29,2,8,Good Friday,2023-04-07,holiday,
+2024-03-30,2,8,,2023-04-01,weekday,
+2024-04-01,2,9,,2023-04-03,weekday,
+2024-04-02,2,9,,2023-04-04,weekday,
+2024-04-03,2,9,,2023-04-05,weekday,
+2024-04-04,2,9,,2023-04-06,weekday,
+2024-04-05,2,9,,2023-03-31,swap,
+2024-04-06,2,9,,2023-04-08,weekday,
+```
+
+Good Friday's partner is last year's Good Friday, April 7. That would have been the partner of
+Friday, April 5, which swaps it for the day that Good Friday left free. Easter, on March 31, has no
+row, since the store is closed.
+
+## How far you can trust it
+The library's main rules are proved for every input. Every date is in exactly one fiscal week, period
+and year. The pieces of an amount add up to it, and each is less than a cent from its share. No day
+from last year is used twice, a holiday is only ever compared with the same holiday, and a closed
+day is never compared. A sales report loses no sale, and counts none twice.
+
+The rest is only tested. That includes how the command reads your files and prints its tables, that
+the formulas for Easter give the churches' dates, and which piece gets an odd cent. Nothing can check
+that your setup and sales are true. [The full account](#whats-proved-and-whats-tested) is at the end.
+
+## The command
+| Command | What it prints |
+|-|-|
+| `calendar SETUP YEAR` | the year's periods |
+| `locate SETUP DATE...` | the fiscal year, period, week and day of the week of each date |
+| `spread SETUP AMOUNTS [--store NAME]` | [each amount's pieces](#spreading) |
+| `compare SETUP YEAR [--store NAME] [--period N] [--align ALIGNMENT]` | [each trading day's partner](#comparing) |
+| `sales SETUP YEAR SALES [--by week\|period\|year] [--align ALIGNMENT]` | [a chain's like-for-like sales](#like-for-like-sales) |
 
 Each prints CSV. The exit code is 1 for a mistake in the data, 2 for a wrong command line or a file
 that can't be read, and 3 if the output couldn't be written.
@@ -72,12 +161,7 @@ the ordinary 2025-10-30 is compared with that day.
 
 ### Spreading
 The amounts file has the columns `id,first,last,amount` (see [how it's read](#how-a-csv-file-is-read)).
-A range includes both of its dates. Each amount gets a row for every period that it touches:
-
-    id,year,period,first,last,days,basis,amount
-    insurance,2024,1,2024-02-04,2024-03-02,28,trading_days,3111.11
-    insurance,2024,2,2024-03-03,2024-04-06,34,trading_days,3777.78
-    insurance,2024,3,2024-04-07,2024-05-04,28,trading_days,3111.11
+A range includes both of its dates. Each amount gets a row for every period that it touches.
 
 An amount may be written as `1500`, `1.5`, `.5`, `+5` or `-5`. One with more than two digits after the
 point, even zeros, or with an exponent is refused, since `1.500` may mean 1500.
@@ -91,8 +175,8 @@ Columns come in any order. Extra ones are ignored, whatever they're called and w
 file that has a needed column twice is refused, also if the names differ only by spaces around them.
 
 Spaces and tabs around a cell are dropped, in the header too, and whether or not it's in quotes. Blank
-rows are skipped. A quote inside an unquoted cell, other text after a closing quote, or a quote that's
-never closed refuses the file.
+rows are skipped, but a row of quoted spaces, such as `" "," "," "`, is refused. A quote inside an
+unquoted cell, other text after a closing quote, or a quote that's never closed refuses the file too.
 
 Two slips give a wrong figure with no warning, since the file can't show them:
 - A last line needs no line ending, so a file that's cut inside its last amount is read as whole. If
@@ -135,8 +219,8 @@ the 29th has `no_date_last_year` if the 28th took that day, and a swap that lose
 `holiday_last_year`.
 
 ### Like-for-like sales
-`sales SETUP YEAR SALES [--by week|period|year] [--align restated|same-week|same-date]` reads a file
-with the columns `store,date,amount`, whose amounts are written as for `spread`. It's
+`sales` reads a file with the columns `store,date,amount`, such as
+[examples/sales.csv](examples/sales.csv), whose amounts are written as for `spread`. It's
 [read the same way](#how-a-csv-file-is-read), with the same limits. Its rows come in any order, from
 any years, and those for the same store and date add up. A day with no row is unknown, while one with
 0.00 is known.
@@ -144,10 +228,13 @@ any years, and those for the same store and date add up. A day with no row is un
 Each period (or week, or the year) has a row for each store with a known day in it, in the setup's
 order, and then one for the whole chain:
 
-    period,store,sales,closed,new_store,no_partner,unknown_last_year,like_for_like,last_year,growth
-    1,North,170.00,0.00,0.00,0.00,60.00,110.00,100.00,10.00
-    1,South,387.00,7.00,0.00,50.00,0.00,330.00,400.00,-17.50
-    1,,557.00,7.00,0.00,50.00,60.00,440.00,500.00,-12.00
+```console
+$ tmp/fiscal sales examples/chain.json 2025 examples/sales.csv
+period,store,sales,closed,new_store,no_partner,unknown_last_year,like_for_like,last_year,growth
+1,North,170.00,0.00,0.00,0.00,60.00,110.00,100.00,10.00
+1,South,387.00,7.00,0.00,50.00,0.00,330.00,400.00,-17.50
+1,,557.00,7.00,0.00,50.00,60.00,440.00,500.00,-12.00
+```
 
 A store's days have the partners that `compare --store` gives with the same alignment. Every sale of
 the fiscal year counts in `sales`, and in the first of these that fits:
@@ -269,11 +356,12 @@ so long as memory lasts.
 
 The proofs go by definitions that are worth reading: [calendar_rules.stet](src/calendar_rules.stet),
 [comparison_rules.stet](src/comparison_rules.stet), [sales_rules.stet](src/sales_rules.stet), and the
-spec functions in [holidays.stet](src/holidays.stet), [schedule.stet](src/schedule.stet),
-[stores.stet](src/stores.stet), [sales_proofs.stet](src/sales_proofs.stet),
-[sales_by_week_proofs.stet](src/sales_by_week_proofs.stet), [spreading.stet](src/spreading.stet) and
-[running_out_proofs.stet](src/running_out_proofs.stet). They take the standard library's dates and decimals as
-right.
+spec functions in [holidays.stet](src/holidays.stet), [running_out.stet](src/running_out.stet),
+[schedule.stet](src/schedule.stet), [stores.stet](src/stores.stet),
+[spreading.stet](src/spreading.stet), [sales_proofs.stet](src/sales_proofs.stet),
+[sales_by_week_proofs.stet](src/sales_by_week_proofs.stet) and
+[running_out_proofs.stet](src/running_out_proofs.stet). They take the standard library's dates and
+decimals as right.
 
 Only tested:
 - That the formulas for Easter and Orthodox Easter give the churches' dates. Each is compared with
